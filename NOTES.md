@@ -1,0 +1,22 @@
+# Notes
+
+## Open questions
+- **May two pins cross where there's a point?** SPEC.md doesn't say. They may not, so whether a pin
+  is accepted never depends on the other points, and removing a point is never refused. To make a
+  junction, pin each arm to the point in the middle.
+- **Which value does a shared vertex have?** Every repeat keeps its own id and value, and
+  interpolation splits the vertex's weight equally among them.
+- **What becomes of a pin when its point is moved or removed?** A pin joins two points, and not two
+  positions. It follows a point that moves, and goes with a point that's removed.
+
+## Rules that must always hold
+1. My triangles cover the convex hull of my points, with no gap and no overlap. If the points are
+   in a line, I get a chain of edges.
+2. A segment that I pinned stays in the mesh, and every other edge is locally Delaunay.
+3. The same points and pins give me the same mesh, whatever edits led to them.
+4. My pins never cross. An edit is refused for crossing only if they would, and a refused edit
+   changes nothing.
+5. An edit to one point never loses or changes another, even one at the same position.
+6. A point's cell is the area nearest to it, and interpolation weighs the natural neighbours by
+   area. Pins change neither.
+7. Rounding never decides which side of a line or a circle a point is on.
