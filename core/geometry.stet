@@ -1,0 +1,126 @@
+// Points, and the exact predicates on which every decision in the mesh rests.
+
+must not panic
+
+// This is about the widest range in which `twice_area` fits an Int and `circle_depth` an i128.
+pub const max_coordinate = 1_000_000_000
+
+pub type Coordinate = Int where -max_coordinate <= it <= max_coordinate
+
+// Points are ordered by x, and then by y. "Left" and "counterclockwise" take y to point up.
+pub data Point { x: Coordinate, y: Coordinate }
+
+Point is Ordered
+
+// Returns none if a coordinate is out of range.
+pub fn Point.of(x: Int, y: Int) -> Point? {
+  claim (result is none) == (max(x, y) > 1_000_000_000 or min(x, y) < -1_000_000_000)
+  claim if result is some(point) { point.x == x and point.y == y }
+
+  Point { x: try Coordinate.of(x), y: try Coordinate.of(y) }
+}
+
+pub fn squared_distance(a: Point, b: Point) -> Int {
+  claim 0 <= result <= 8 * max_coordinate * max_coordinate
+
+  (a.x - b.x) * (a.x - b.x) + (a.y - b.y) * (a.y - b.y)
+}
+
+// Twice the area of a triangle. It's positive if c is left of the line from a to b, and 0 if c is
+// on that line.
+pub fn twice_area(a: Point, b: Point, c: Point) -> Int {
+  claim result == shoelace(a, b, c)
+  claim -4 * max_coordinate * max_coordinate <= result <= 4 * max_coordinate * max_coordinate
+
+  (b.x - a.x) * (c.y - a.y) - (b.y - a.y) * (c.x - a.x)
+}
+
+// For a counterclockwise triangle abc, this is positive if d is inside the circle through its
+// corners, and 0 if d is on it. It's `twice_area(a, b, c)` times the amount by which the squared
+// radius exceeds d's squared distance from the centre.
+pub fn circle_depth(a: Point, b: Point, c: Point, d: Point) -> i128 {
+  claim result == lifted_determinant(a, b, c, d)
+
+  i128(squared_distance(a, d)) * twice_area(d, b, c)
+    + i128(squared_distance(b, d)) * twice_area(d, c, a)
+    + i128(squared_distance(c, d)) * twice_area(d, a, b)
+}
+
+// Whether the edge from a to b should give way to one between the points on its left and right.
+// If all four are on one circle, the diagonal that has the least of them wins. That's the same as
+// moving each point an infinitesimal way into the circle, and lesser points infinitely further, so
+// ties are broken consistently however many points share a circle.
+pub fn should_flip(a: Point, b: Point, left: Point, right: Point) -> Bool {
+  if twice_area(a, b, left) <= 0 or twice_area(b, a, right) <= 0 { return false }
+  depth = circle_depth(a, b, left, right)
+  depth > 0 or (depth == 0 and least(left, right) < least(a, b))
+}
+
+fn least(a: Point, b: Point) -> Point {
+  if a < b { a } else { b }
+}
+
+// The textbook formulas, in arithmetic that has no limits.
+
+spec fn shoelace(a: Point, b: Point, c: Point) -> Int {
+  a.x * b.y - b.x * a.y + b.x * c.y - c.x * b.y + c.x * a.y - a.x * c.y
+}
+
+// The determinant whose rows are (x, y, x² + y², 1), expanded by its third column.
+spec fn lifted_determinant(a: Point, b: Point, c: Point, d: Point) -> Int {
+  lift(a) * shoelace(b, c, d)
+    - lift(b) * shoelace(a, c, d)
+    + lift(c) * shoelace(a, b, d)
+    - lift(d) * shoelace(a, b, c)
+}
+
+spec fn lift(point: Point) -> Int { point.x * point.x + point.y * point.y }
+
+// A flip leaves two counterclockwise triangles, so it never folds the mesh over.
+pub proof fn a_flip_never_folds(a: Point, b: Point, left: Point, right: Point) {
+  require should_flip(a, b, left, right)
+  claim shoelace(right, left, a) > 0 and shoelace(left, right, b) > 0
+
+  convex_at(a, b, left, right)
+  prove lifted_determinant(b, a, right, left) == lifted_determinant(a, b, left, right)
+  convex_at(b, a, right, left)
+}
+
+// Measured from a, the determinant has three terms, and only the corner at a can make it positive.
+proof fn convex_at(a: Point, b: Point, left: Point, right: Point) {
+  require shoelace(a, b, left) > 0, shoelace(b, a, right) > 0
+  require lifted_determinant(a, b, left, right) >= 0
+  claim shoelace(right, left, a) > 0
+
+  prove lifted_determinant(a, b, left, right)
+    == gap(a, b) * shoelace(right, left, a)
+      - gap(a, left) * shoelace(b, a, right)
+      - gap(a, right) * shoelace(a, b, left)
+
+  apart(a, b)
+  apart(a, left)
+  apart(a, right)
+
+  signs(gap(a, b), shoelace(right, left, a))
+  signs(gap(a, left), shoelace(b, a, right))
+  signs(gap(a, right), shoelace(a, b, left))
+}
+
+proof fn apart(a: Point, b: Point) {
+  require a != b
+  claim gap(a, b) > 0
+}
+
+proof fn signs(size: Int, factor: Int) {
+  require size >= 0
+  claim (size * factor > 0) == (size > 0 and factor > 0)
+}
+
+spec fn gap(a: Point, b: Point) -> Int { (a.x - b.x) * (a.x - b.x) + (a.y - b.y) * (a.y - b.y) }
+
+// Of a convex quadrilateral's two diagonals, exactly one is kept, from whichever end it's seen.
+pub proof fn one_diagonal_wins(a: Point, b: Point, c: Point, d: Point) {
+  require shoelace(a, b, c) > 0, shoelace(b, c, d) > 0, shoelace(c, d, a) > 0, shoelace(d, a, b) > 0
+  claim should_flip(a, c, d, b) != should_flip(b, d, a, c)
+  claim should_flip(a, c, d, b) == should_flip(c, a, b, d)
+}
