@@ -46,6 +46,11 @@ pub fn circle_depth(a: Point, b: Point, c: Point, d: Point) -> i128 {
     + i128(squared_distance(c, d)) * twice_area(d, a, b)
 }
 
+// Whether `middle` is strictly between two points that it's in line with.
+pub fn is_between(a: Point, middle: Point, b: Point) -> Bool {
+  (a < middle and middle < b) or (b < middle and middle < a)
+}
+
 // Whether the edge from a to b should give way to one between the points on its left and right.
 // If all four are on one circle, the diagonal that has the least of them wins. That's the same as
 // moving each point an infinitesimal way into the circle, and lesser points infinitely further, so
