@@ -8,7 +8,7 @@ pub type Location =
   | vertex(Vertex)
   | edge(Edge)      // Strictly between this edge's ends.
   | triangle(Edge)  // Strictly inside the triangle on this edge's left.
-  | outside(Edge)   // Outside the hull, which is on this edge's left, and in sight of its origin.
+  | outside(Edge)   // In the outer face, on the left of this edge, whose origin it can see.
   | apart(Vertex)   // Away from the graph's only vertex.
 
 pub fn locate(graph: Graph, from: Vertex, goal: Point) -> Location {

@@ -1,0 +1,45 @@
+import delaunay { Edge, Mesh, Triangle }
+import random
+import ./layouts { Layout }
+import ./rules { at, expect_sound }
+
+test "collinear points form a chain, until one leaves the line" {
+  var mesh = Mesh<Int>.new()
+  for x in [4, 0, 2] { _ = mesh.insert(at(x, x), 0) }
+  expect mesh.triangles().is_empty()
+  expect mesh.edges()
+    == [Edge { from: at(0, 0), to: at(2, 2) }, Edge { from: at(2, 2), to: at(4, 4) }]
+
+  _ = mesh.insert(at(0, 1), 0)
+  expect mesh.triangles().size == 2
+}
+
+test "repeats share a vertex, and keep their own values" {
+  var mesh = Mesh<Text>.new()
+  first = mesh.insert(at(1, 1), "first")
+  second = mesh.insert(at(1, 1), "second")
+  if edit mesh.value(second) is some(value) { value.add("!") }
+  expect mesh.size() == 2 and mesh.edges().is_empty()
+  expect mesh.points_at(at(1, 1)) == [first, second] and mesh.points_at(at(1, 2)).is_empty()
+  expect mesh.value(first) == "first" and mesh.value(second) == "second!"
+}
+
+test "a square is cut from its least corner, whichever corner comes last" {
+  corners = [at(0, 0), at(1, 0), at(1, 1), at(0, 1)]
+  start = each(0..4)
+  var mesh = Mesh<Int>.new()
+  for i in 0..4 { _ = mesh.insert(corners[(start + i) % 4], i) }
+  expect mesh.triangles() == [
+    Triangle { a: at(0, 0), b: at(1, 0), c: at(1, 1) },
+    Triangle { a: at(0, 0), b: at(1, 1), c: at(0, 1) },
+  ]
+}
+
+test "the mesh is sound after each insert" (layout: Layout, seed: u32) {
+  var rng = random.new(seed), mesh = Mesh<Int>.new()
+  positions = layout.picks(20, edit rng)
+  for i, position in positions {
+    _ = mesh.insert(position, i)
+    expect_sound(mesh, positions[..i + 1])
+  }
+}

@@ -1,0 +1,88 @@
+// Judges a mesh by the words of SPEC.md. It shares no arithmetic with the package.
+
+import delaunay { Mesh, Point }
+
+pub fn at(x: Int, y: Int) -> Point { Point.of(x, y) else panic("a test's points are in range") }
+
+pub fn turn(a: Point, b: Point, c: Point) -> i128 {
+  i128(a.x) * (b.y - c.y) + i128(b.x) * (c.y - a.y) + i128(c.x) * (a.y - b.y)
+}
+
+// Positive if d is inside the circle through a counterclockwise a, b and c.
+fn in_circle(a: Point, b: Point, c: Point, d: Point) -> i128 {
+  [(bx, by, bz), (cx, cy, cz), (dx, dy, dz)] = [lifted(a, b), lifted(a, c), lifted(a, d)]
+  cx * (by * dz - bz * dy) - bx * (cy * dz - cz * dy) - dx * (by * cz - bz * cy)
+}
+
+fn lifted(origin: Point, point: Point) -> (i128, i128, i128) {
+  (x, y) = (i128(point.x - origin.x), i128(point.y - origin.y))
+  (x, y, x * x + y * y)
+}
+
+pub fn distinct_sorted(positions: [Point]) -> List<Point> {
+  var sorted = positions.sorted()
+  sorted.dedup()
+  sorted
+}
+
+// The convex hull's boundary, counterclockwise, with every point that's on it. A chain's goes out
+// and back.
+pub fn hull_edges(positions: [Point]) -> List<(Point, Point)> {
+  sorted = distinct_sorted(positions)
+  half_hull(sorted) + half_hull(sorted.reversed())
+}
+
+fn half_hull(points: [Point]) -> List<(Point, Point)> {
+  var kept = List<Point>()
+  for point in points {
+    while kept is [.., a, b] and turn(a, b, point) < 0 { _ = kept.pop() }
+    kept.push(point)
+  }
+
+  consecutive(kept)
+}
+
+fn consecutive(points: [Point]) -> List<(Point, Point)> {
+  List.filled_by(max(points.size - 1, 0), i => (points[i], points[i + 1]))
+}
+
+// Counterclockwise triangles whose sides all cancel in pairs, apart from the hull's, cover each
+// place in the hull exactly once.
+pub fn expect_sound<T: Owned>(mesh: Mesh<T>, positions: [Point]) {
+  var apexes = Map<(Point, Point), Point>()
+  for triangle in mesh.triangles() {
+    (a, b, c) = (triangle.a, triangle.b, triangle.c)
+    expect turn(a, b, c) > 0 and a < b and a < c
+    for (from, to, apex) in [(a, b, c), (b, c, a), (c, a, b)] {
+      expect apexes.put((from, to), apex) is none
+    }
+  }
+
+  vertices = distinct_sorted(positions)
+  edges = mesh.edges().map(edge => (edge.from, edge.to)).sorted()
+  if vertices.all(vertex => turn(vertices[0], vertices[vertices.size - 1], vertex) == 0) {
+    expect apexes.is_empty() and edges == consecutive(vertices)
+    return
+  }
+
+  var unpaired = List<(Point, Point)>(), sides = List<(Point, Point)>()
+  for (a, b), left in apexes {
+    if apexes.get((b, a)) is some(right) {
+      if a < b { sides.push((a, b)) }
+      expect is_locally_delaunay(a, b, left, right)
+    } else {
+      sides.push(if a < b { (a, b) } else { (b, a) })
+      unpaired.push((a, b))
+    }
+  }
+
+  expect unpaired.sorted() == hull_edges(vertices).sorted()
+  expect distinct_sorted(apexes.values()) == vertices
+  expect edges == sides.sorted()
+}
+
+// In a tie, the edge has to have the least of the four points.
+fn is_locally_delaunay(a: Point, b: Point, left: Point, right: Point) -> Bool {
+  depth = in_circle(a, b, left, right)
+  depth < 0 or (depth == 0 and [a, b].has([a, b, left, right].sorted()[0]))
+}
