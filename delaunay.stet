@@ -23,6 +23,17 @@ pub data Triangle { a: Point, b: Point, c: Point }
 // `from` is the lesser end.
 pub data Edge { from: Point, to: Point }
 
+// Why an edit was refused. A refused edit changes nothing.
+pub type Refusal = unknown_point(PointId)
+
+Refusal is Shown {
+  fn text(self) -> Text {
+    match self {
+      :unknown_point(id) => "point {id} isn't in the mesh"
+    }
+  }
+}
+
 type Entry<T: Owned> { position: Point, vertex: Vertex, value: T }
 
 pub type Mesh<T: Owned> {
@@ -59,6 +70,25 @@ pub fn Mesh.insert(edit self, position: Point, take value: T) -> PointId {
   vertex = @occupy(position, id)
   @entries[id] = Entry { position, vertex, value }
   id
+}
+
+// Removes a point and returns its value, or returns none if it isn't in the mesh.
+pub fn Mesh.remove(edit self, id: PointId) -> T? {
+  entry = try @entries.swap_remove(id)
+  @vacate(entry.vertex, id)
+  take entry.value
+}
+
+// Moves a point, and leaves any repeats of it where they are.
+pub fn Mesh.move(edit self, id: PointId, to: Point) fails Refusal {
+  from = @position(id) else fail :unknown_point(id)
+  if from == to { return }
+
+  @vacate(@entries[id].vertex, id)
+  vertex = @occupy(to, id)
+  edit entry = @entries[id]
+  entry.position = to
+  entry.vertex = vertex
 }
 
 // The triangles, in an order that doesn't depend on how the mesh was built.
@@ -102,4 +132,12 @@ fn Mesh.occupy(edit self, position: Point, id: PointId) -> Vertex {
   @sites.enter(vertex, id)
   @plain.insert(vertex, position, near)
   vertex
+}
+
+// Takes a point from its vertex, which is removed if no others share it.
+fn Mesh.vacate(edit self, vertex: Vertex, id: PointId) {
+  @sites.leave(vertex, id)
+  if not @sites.points(vertex).is_empty() { return }
+  @sites.close(@plain.graph.position(vertex))
+  @plain.remove(vertex)
 }

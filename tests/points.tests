@@ -43,3 +43,32 @@ test "the mesh is sound after each insert" (layout: Layout, seed: u32) {
     expect_sound(mesh, positions[..i + 1])
   }
 }
+
+test "a vertex stays until the last of its repeats has gone" {
+  var mesh = Mesh<Text>.new()
+  _ = mesh.insert(at(0, 0), "origin")
+  first = mesh.insert(at(1, 1), "first")
+  second = mesh.insert(at(1, 1), "second")
+  expect mesh.remove(first) == "first" and mesh.edges().size == 1
+  expect mesh.remove(second) == "second" and mesh.edges().is_empty()
+}
+
+test "a removed point's id never finds another point" {
+  var mesh = Mesh<Text>.new()
+  gone = mesh.insert(at(0, 0), "gone")
+  _ = mesh.remove(gone)
+  expect mesh.insert(at(0, 0), "new") != gone
+  expect mesh.position(gone) is none and mesh.value(gone) is none and mesh.remove(gone) is none
+  expect mesh.move(gone, at(1, 1)) fails :unknown_point(_)
+}
+
+test "the mesh is sound all the way down to nothing" (layout: Layout, seed: u32) {
+  var rng = random.new(seed), mesh = Mesh<Int>.new(), positions = layout.picks(25, edit rng)
+  var ids = positions.map(position => mesh.insert(position, 0))
+  while not ids.is_empty() {
+    victim = rng.below(ids.size)
+    expect mesh.remove(ids.remove(victim)) == 0
+    positions.remove(victim)
+    expect_sound(mesh, positions)
+  }
+}
