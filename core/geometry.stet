@@ -51,6 +51,17 @@ pub fn is_between(a: Point, middle: Point, b: Point) -> Bool {
   (a < middle and middle < b) or (b < middle and middle < a)
 }
 
+// Whether the segments ab and cd pass through each other. Two that only touch, or that overlap
+// along one line, don't.
+pub fn segments_cross(a: Point, b: Point, c: Point, d: Point) -> Bool {
+  straddles(a, b, c, d) and straddles(c, d, a, b)
+}
+
+fn straddles(a: Point, b: Point, c: Point, d: Point) -> Bool {
+  (first, second) = (twice_area(a, b, c), twice_area(a, b, d))
+  (first > 0 and second < 0) or (first < 0 and second > 0)
+}
+
 // Whether the edge from a to b should give way to one between the points on its left and right.
 // If all four are on one circle, the diagonal that has the least of them wins. That's the same as
 // moving each point an infinitesimal way into the circle, and lesser points infinitely further, so
@@ -119,6 +130,7 @@ proof fn apart(a: Point, b: Point) {
 proof fn signs(size: Int, factor: Int) {
   require size >= 0
   claim (size * factor > 0) == (size > 0 and factor > 0)
+  claim (size * factor < 0) == (size > 0 and factor < 0)
 }
 
 spec fn gap(a: Point, b: Point) -> Int { (a.x - b.x) * (a.x - b.x) + (a.y - b.y) * (a.y - b.y) }
@@ -128,4 +140,45 @@ pub proof fn one_diagonal_wins(a: Point, b: Point, c: Point, d: Point) {
   require shoelace(a, b, c) > 0, shoelace(b, c, d) > 0, shoelace(c, d, a) > 0, shoelace(d, a, b) > 0
   claim should_flip(a, c, d, b) != should_flip(b, d, a, c)
   claim should_flip(a, c, d, b) == should_flip(c, a, b, d)
+}
+
+// Whether the point s/n of the way from a to b is the one t/n of the way from c to d, and is
+// strictly inside both segments.
+spec fn meet_at(a: Point, b: Point, c: Point, d: Point, s: Int, t: Int, n: Int) -> Bool {
+  0 < s < n
+    and 0 < t < n
+    and a.x * (n - s) + b.x * s == c.x * (n - t) + d.x * t
+    and a.y * (n - s) + b.y * s == c.y * (n - t) + d.y * t
+}
+
+// Segments that are said to cross really have a point in common, and aren't along one line.
+pub proof fn a_crossing_is_real(a: Point, b: Point, c: Point, d: Point) {
+  require segments_cross(a, b, c, d)
+
+  spec s = shoelace(c, d, a).abs()
+  spec t = shoelace(a, b, c).abs()
+  claim meet_at(a, b, c, d, s, t, s + shoelace(c, d, b).abs()) and shoelace(a, b, c) != 0
+}
+
+// Segments that have an inner point in common, and aren't along one line, are said to cross.
+pub proof fn no_crossing_is_missed(a: Point, b: Point, c: Point, d: Point, s: Int, t: Int, n: Int) {
+  require meet_at(a, b, c, d, s, t, n)
+  require shoelace(a, b, c) != 0 or shoelace(a, b, d) != 0
+  claim segments_cross(a, b, c, d)
+
+  balances(a, b, c, d, s, t, n)
+  balances(c, d, a, b, t, s, n)
+  prove shoelace(a, b, c) - shoelace(a, b, d) == shoelace(c, d, b) - shoelace(c, d, a)
+}
+
+// The common point is on the line ab, so c's and d's distances from that line cancel there.
+proof fn balances(a: Point, b: Point, c: Point, d: Point, s: Int, t: Int, n: Int) {
+  require meet_at(a, b, c, d, s, t, n)
+  claim (shoelace(a, b, c) > 0) == (shoelace(a, b, d) < 0)
+  claim (shoelace(a, b, c) < 0) == (shoelace(a, b, d) > 0)
+
+  prove (n - t) * shoelace(a, b, c) + t * shoelace(a, b, d) == 0
+
+  signs(n - t, shoelace(a, b, c))
+  signs(t, shoelace(a, b, d))
 }

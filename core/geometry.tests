@@ -21,3 +21,12 @@ test "a square keeps the diagonal from its least corner" {
   expect not should_flip(at(0, 0), at(1, 1), at(0, 1), at(1, 0))
   expect should_flip(at(1, 0), at(0, 1), at(0, 0), at(1, 1))
 }
+
+test "segments cross only by passing through each other" {
+  (a, b) = (at(0, 0), at(4, 0))
+  expect segments_cross(a, b, at(2, -1), at(2, 1))
+  expect not segments_cross(a, b, at(2, 0), at(2, 1))
+  expect not segments_cross(a, b, at(4, -1), at(4, 1))
+  expect not segments_cross(a, b, at(2, 0), at(6, 0))
+  expect not segments_cross(a, b, at(2, 0), at(2, 0))
+}
