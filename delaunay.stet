@@ -2,7 +2,7 @@
 
 pub module
 
-import ./core/geometry
+import ./core/geometry { segments_cross }
 import ./core/graph { Vertex }
 import ./core/sites { Sites }
 import ./core/triangulation { Triangulation }
@@ -21,15 +21,23 @@ pub type PointId = sites.PointId
 pub data Triangle { a: Point, b: Point, c: Point }
 
 // `from` is the lesser end.
-pub data Edge { from: Point, to: Point }
+pub data Edge { from: Point, to: Point, is_pinned: Bool = false }
+
+// The ids of a pinned segment's ends, `from` and `to`, with the older first.
+pub type Pin = triangulation.Pin
 
 // Why an edit was refused. A refused edit changes nothing.
-pub type Refusal = unknown_point(PointId)
+pub type Refusal =
+  | unknown_point(PointId)
+  | pinned_to_itself(PointId)
+  | would_cross(Pin)  // One of the pins that's in the way.
 
 Refusal is Shown {
   fn text(self) -> Text {
     match self {
       :unknown_point(id) => "point {id} isn't in the mesh"
+      :pinned_to_itself(id) => "point {id} can't be pinned to itself"
+      :would_cross(pin) => "that would cross the pin between points {pin.from} and {pin.to}"
     }
   }
 }
@@ -40,11 +48,27 @@ pub type Mesh<T: Owned> {
   entries: Map<PointId, Entry<T>>,
   next_id: PointId,
   sites: Sites,
+
+  // The points that each point is pinned to, for those that have pins.
+  partners: Map<PointId, List<PointId>>,
+
+  // The triangulation of the points alone.
   plain: Triangulation,
+
+  // The one that has the pins, with the same vertex numbers. It starts as a copy at the first pin,
+  // so that a mesh which never has one pays for just one triangulation.
+  constrained: Triangulation?,
 }
 
 pub fn Mesh.new() -> Mesh<T> {
-  Mesh { entries: Map(), next_id: 0, sites: Sites.new(), plain: Triangulation.new() }
+  Mesh {
+    entries: Map(),
+    next_id: 0,
+    sites: Sites.new(),
+    partners: Map(),
+    plain: Triangulation.new(),
+    constrained: none,
+  }
 }
 
 // The number of points, including repeats.
@@ -63,7 +87,8 @@ pub fn Mesh.points_at(self, position: Point) -> List<PointId> {
   copy @sites.points(@sites.at(position) else return [])
 }
 
-// Adds a point. If there's already one at that position, they share a vertex.
+// Adds a point. If there's already one at that position, they share a vertex. If it's on a pin, the
+// pin then runs through it.
 pub fn Mesh.insert(edit self, position: Point, take value: T) -> PointId {
   id = @next_id
   @next_id += 1
@@ -72,28 +97,84 @@ pub fn Mesh.insert(edit self, position: Point, take value: T) -> PointId {
   id
 }
 
-// Removes a point and returns its value, or returns none if it isn't in the mesh.
+// Removes a point and its pins. Returns its value, or none if it isn't in the mesh.
 pub fn Mesh.remove(edit self, id: PointId) -> T? {
+  for partner in @pinned_to(id) { _ = @unpin(id, partner) }
   entry = try @entries.swap_remove(id)
   @vacate(entry.vertex, id)
   take entry.value
 }
 
-// Moves a point, and leaves any repeats of it where they are.
+// Moves a point along with its pins, and leaves any repeats of it where they are. Only the place
+// where it ends up matters, and not what lies on the way.
 pub fn Mesh.move(edit self, id: PointId, to: Point) fails Refusal {
   from = @position(id) else fail :unknown_point(id)
   if from == to { return }
 
+  partners = @pinned_to(id)
+  for partner in partners {
+    if @obstacle(partner, to, id) is some(pin) { fail :would_cross(pin) }
+  }
+
+  for partner in partners { @lift(Pin.between(id, partner)) }
   @vacate(@entries[id].vertex, id)
   vertex = @occupy(to, id)
   edit entry = @entries[id]
   entry.position = to
   entry.vertex = vertex
+  for partner in partners { @lay(Pin.between(id, partner)) }
+}
+
+// Keeps the segment between two points in the mesh, as one edge or, if other points are on it, as
+// several. Pins may touch and overlap, but not cross. Pinning two points again changes nothing.
+pub fn Mesh.pin(edit self, a: PointId, b: PointId) fails Refusal {
+  if not @entries.has(a) { fail :unknown_point(a) }
+  goal = @position(b) else fail :unknown_point(b)
+  if a == b { fail :pinned_to_itself(a) }
+  if @has_pin(a, b) { return }
+  if @obstacle(a, goal, b) is some(pin) { fail :would_cross(pin) }
+
+  @partners.get_or_insert(a, []).push(b)
+  @partners.get_or_insert(b, []).push(a)
+  @lay(Pin.between(a, b))
+}
+
+// Returns whether the two points were pinned.
+pub fn Mesh.unpin(edit self, a: PointId, b: PointId) -> Bool {
+  if not @has_pin(a, b) { return false }
+  for (id, partner) in [(a, b), (b, a)] {
+    @partners[id].retain(other => other != partner)
+    if @partners[id].is_empty() { @partners.swap_remove(id) }
+  }
+
+  @lift(Pin.between(a, b))
+  true
+}
+
+pub fn Mesh.has_pin(self, a: PointId, b: PointId) -> Bool {
+  @partners.get(a) is some(partners) and partners.has(b)
+}
+
+// The points that one is pinned to, oldest first.
+pub fn Mesh.pinned_to(self, id: PointId) -> List<PointId> {
+  (@partners.get(id) else return []).sorted()
+}
+
+// Every pin, in order of its ids.
+pub fn Mesh.pins(self) -> List<Pin> {
+  var pins = List<Pin>()
+  for from in @partners.keys().sorted() {
+    for to in @pinned_to(from) {
+      if from < to { pins.push(Pin { from, to }) }
+    }
+  }
+
+  pins
 }
 
 // The triangles, in an order that doesn't depend on how the mesh was built.
 pub fn Mesh.triangles(self) -> List<Triangle> {
-  mesh = @plain.graph
+  mesh = @shown().graph
   var triangles = List<Triangle>()
   for vertex in @sites.vertices() {
     for spoke in mesh.spokes(vertex) {
@@ -108,16 +189,48 @@ pub fn Mesh.triangles(self) -> List<Triangle> {
 // The edges, in an order that doesn't depend on how the mesh was built. If all the points are in a
 // line, these form a chain, and there are no triangles.
 pub fn Mesh.edges(self) -> List<Edge> {
-  mesh = @plain.graph
+  mesh = @shown().graph
   var edges = List<Edge>()
   for vertex in @sites.vertices() {
     for spoke in mesh.spokes(vertex) {
       (from, to) = (mesh.start(spoke), mesh.end(spoke))
-      if from < to { edges.push(Edge { from, to }) }
+      if from < to {
+        edges.push(Edge { from, to, is_pinned: @shown().is_pinned(spoke) })
+      }
     }
   }
 
   edges
+}
+
+// The triangulation that the user sees.
+fn Mesh.shown(self) -> read Triangulation {
+  if @constrained is some(constrained) { constrained } else { @plain }
+}
+
+// A pin that would be crossed by one from `anchor` to the point `other`, if that were at `goal`.
+// Its own pins don't count, since they'd end there too.
+fn Mesh.obstacle(self, anchor: PointId, goal: Point, other: PointId) -> Pin? {
+  start = @entries[anchor].position
+  for pin in @shown().pins_met(@entries[anchor].vertex, goal) {
+    if pin.from == other or pin.to == other { continue }
+    (from, to) = (@entries[pin.from].position, @entries[pin.to].position)
+    if segments_cross(start, goal, from, to) { return pin }
+  }
+
+  none
+}
+
+// Has a pin hold the edges between its ends.
+fn Mesh.lay(edit self, pin: Pin) {
+  if @constrained is none { @constrained = @plain }
+  edit constrained = @constrained else panic("it has just been made")
+  constrained.pin(@entries[pin.from].vertex, @entries[pin.to].vertex, [pin])
+}
+
+fn Mesh.lift(edit self, pin: Pin) {
+  edit constrained = @constrained else panic("the pin has been laid")
+  constrained.unpin(@entries[pin.from].vertex, @entries[pin.to].vertex, pin)
 }
 
 // Puts a point at the vertex for a position, which is added if there's none.
@@ -131,6 +244,7 @@ fn Mesh.occupy(edit self, position: Point, id: PointId) -> Vertex {
   vertex = @sites.open(position)
   @sites.enter(vertex, id)
   @plain.insert(vertex, position, near)
+  if edit @constrained is some(constrained) { constrained.insert(vertex, position, near) }
   vertex
 }
 
@@ -140,4 +254,5 @@ fn Mesh.vacate(edit self, vertex: Vertex, id: PointId) {
   if not @sites.points(vertex).is_empty() { return }
   @sites.close(@plain.graph.position(vertex))
   @plain.remove(vertex)
+  if edit @constrained is some(constrained) { constrained.remove(vertex) }
 }

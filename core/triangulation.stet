@@ -1,13 +1,27 @@
-// Keeps a graph triangulated as vertices come and go. Each edit first makes any valid
-// triangulation, and then flips edges until it's the Delaunay one.
+// Keeps a graph triangulated as vertices and pins come and go. Each edit first makes any valid
+// triangulation, and then flips edges until it's the constrained Delaunay one.
 
 import ./geometry { Point, should_flip, twice_area }
 import ./graph { Edge, Graph, Vertex }
+import ./sites { PointId }
 import ./walk
 
-pub type Triangulation { pub readonly graph: Graph }
+// A pinned segment. `from` is the older point.
+pub data Pin { from: PointId, to: PointId }
 
-pub fn Triangulation.new() -> Triangulation { Triangulation { graph: Graph.new() } }
+pub fn Pin.between(a: PointId, b: PointId) -> Pin { Pin { from: min(a, b), to: max(a, b) } }
+
+pub type Triangulation {
+  pub readonly graph: Graph,
+
+  // The pins along each pinned edge. A pin that passes through vertices holds several edges, and
+  // pins that overlap share some.
+  holders: Map<Edge, List<Pin>>,
+}
+
+pub fn Triangulation.new() -> Triangulation { Triangulation { graph: Graph.new(), holders: Map() } }
+
+pub fn Triangulation.is_pinned(self, edge: Edge) -> Bool { @holders.has(edge.undirected()) }
 
 // Adds a vertex at a position that has none. `near` is any other vertex, if there is one.
 pub fn Triangulation.insert(edit self, vertex: Vertex, position: Point, near: Vertex?) {
@@ -19,6 +33,7 @@ pub fn Triangulation.insert(edit self, vertex: Vertex, position: Point, near: Ve
     :triangle(corner) | :outside(corner) => @fan_out(@graph.extend(corner, vertex).twin())
     :edge(edge) => {
       rest = @graph.split(edge, vertex)
+      if @holders.get(edge.undirected()) is some(pins) { @holders[rest.undirected()] = pins }
       if @is_ear(rest) { _ = @clip(rest) }
       if @is_ear(edge.twin()) { _ = @clip(edge.twin()) }
     }
@@ -27,9 +42,113 @@ pub fn Triangulation.insert(edit self, vertex: Vertex, position: Point, near: Ve
   @restore_around(vertex)
 }
 
-// Takes away a vertex's edges, and closes the hole that they leave.
+// Removes a vertex at which no pin ends. Pins that pass through it stay.
 pub fn Triangulation.remove(edit self, vertex: Vertex) {
   spokes = @graph.spokes(vertex)
+  match spokes.filter(spoke => @is_pinned(spoke)) {
+    [] => @cut_out(vertex, spokes)
+    [back, forth] => {
+      (from, to) = (@graph.target(back), @graph.target(forth))
+      pins = @holders[back.undirected()]
+      @holders.swap_remove(back.undirected())
+      @holders.swap_remove(forth.undirected())
+      @cut_out(vertex, spokes)
+      @pin(from, to, pins)
+    }
+    else => panic("pins that pass through one vertex are in line, since they don't cross")
+  }
+}
+
+// Makes edges of the segment between two vertices, and has some pins hold them. The segment
+// mustn't cross a pin.
+pub fn Triangulation.pin(edit self, from: Vertex, to: Vertex, pins: [Pin]) {
+  var vertex = from, suspects = List<Edge>()
+  while vertex != to {
+    var crossed = List<Edge>()
+    reached = @next_stop(vertex, to, edge => crossed.push(edge))
+    if not crossed.is_empty() { suspects.append(@cut_through(crossed, vertex, reached)) }
+    @holders.get_or_insert(@edge_between(vertex, reached).undirected(), []).extend(pins)
+    vertex = reached
+  }
+
+  @restore(suspects)
+}
+
+// Releases the edges that a pin holds between two vertices.
+pub fn Triangulation.unpin(edit self, from: Vertex, to: Vertex, pin: Pin) {
+  var vertex = from, suspects = List<Edge>()
+  while vertex != to {
+    reached = @next_stop(vertex, to, _ => panic("a pin runs along edges"))
+    edge = @edge_between(vertex, reached).undirected()
+    @holders[edge].retain(holder => holder != pin)
+    if @holders[edge].is_empty() {
+      @holders.swap_remove(edge)
+      suspects.push(edge)
+    }
+
+    vertex = reached
+  }
+
+  @restore(suspects)
+}
+
+// The pins on the edges that a segment crosses, and on those of the vertices that it passes
+// through. So every pin that it would cross is there, along with some that it only touches.
+pub fn Triangulation.pins_met(self, from: Vertex, goal: Point) -> List<Pin> {
+  var vertex = from, met = List<Edge>()
+  while @graph.position(vertex) != goal {
+    if vertex != from { met.append(@graph.spokes(vertex)) }
+    :vertex(reached) = walk.advance(@graph, vertex, goal, edge => met.push(edge)) else break
+    vertex = reached
+  }
+
+  var pins = List<Pin>()
+  for edge in met {
+    if @holders.get(edge.undirected()) is some(holders) { pins.extend(holders) }
+  }
+
+  pins
+}
+
+// The next vertex on the segment between two others.
+fn Triangulation.next_stop(self, from: Vertex, to: Vertex, on_cross: fn(Edge)) -> Vertex {
+  :vertex(reached) = walk.advance(@graph, from, @graph.position(to), on_cross)
+    else panic("a walk toward a vertex stops at a vertex")
+  reached
+}
+
+fn Triangulation.edge_between(self, from: Vertex, to: Vertex) -> Edge {
+  @graph.spokes(from).first_where(spoke => @graph.target(spoke) == to)
+    else panic("the vertices are neighbours")
+}
+
+// Replaces the edges that a segment crosses with one along it, and triangulates both sides.
+// Returns the edges of the new triangles.
+fn Triangulation.cut_through(edit self, crossed: [Edge], from: Vertex, to: Vertex) -> List<Edge> {
+  first = @graph.before(crossed[0].twin())
+  for edge in crossed { @graph.delete(edge) }
+
+  right = @path_to(first, to)
+  left = @path_to(@graph.after(right[right.size - 1]), from)
+
+  // Filling the right side ends with the edge along the segment.
+  added = @fill_bays(right) + @fill_bays(left)
+  right + left + added
+}
+
+// The edges around the face on the left of `first`, from that one until they reach a vertex.
+fn Triangulation.path_to(self, first: Edge, end: Vertex) -> List<Edge> {
+  var path: List<Edge> = [first], edge = first
+  while @graph.target(edge) != end {
+    edge = @graph.after(edge)
+    path.push(edge)
+  }
+
+  path
+}
+
+// Deletes a vertex's edges, and closes the hole that they leave.
+fn Triangulation.cut_out(edit self, vertex: Vertex, spokes: [Edge]) {
   gap = spokes.find_where(spoke => not @graph.has_triangle(spoke))
 
   // The far sides of its triangles. On the hull they don't form a loop, so start at their one end.
@@ -69,7 +188,7 @@ fn Triangulation.fill_star(edit self, rim: [Edge], centre: Point) -> List<Edge> 
   added
 }
 
-// Fills the bays on the left of a path, as a Graham scan does. Returns the new edges, in order.
+// Fills the bays on the left of a path, as a Graham scan does. Returns the new edges.
 // The path's corners have to be in sight, in order, of a point or a segment on that side.
 fn Triangulation.fill_bays(edit self, path: [Edge]) -> List<Edge> {
   var added = List<Edge>(), shore = List<Edge>()
@@ -108,6 +227,7 @@ fn Triangulation.clip(edit self, edge: Edge) -> Edge {
 
 fn Triangulation.needs_flip(self, edge: Edge) -> Bool {
   should_flip(@graph.start(edge), @graph.end(edge), @graph.apex(edge), @graph.apex(edge.twin()))
+    and not @is_pinned(edge)
 }
 
 // Only the edges that face a new vertex can need a flip, and each flip gives it another spoke. So

@@ -46,9 +46,29 @@ fn consecutive(points: [Point]) -> List<(Point, Point)> {
   List.filled_by(max(points.size - 1, 0), i => (points[i], points[i + 1]))
 }
 
+// Whether two segments meet at one point that's strictly inside both, by solving for that point.
+pub fn cross(first: (Point, Point), second: (Point, Point)) -> Bool {
+  ((a, b), (c, d)) = (first, second)
+  whole = i128(b.x - a.x) * (d.y - c.y) - i128(b.y - a.y) * (d.x - c.x)
+  along_first = i128(c.x - a.x) * (d.y - c.y) - i128(c.y - a.y) * (d.x - c.x)
+  along_second = i128(c.x - a.x) * (b.y - a.y) - i128(c.y - a.y) * (b.x - a.x)
+  [along_first, along_second].all(along => 0 < along * whole.sign() < whole.abs())
+}
+
+// The pieces into which the vertices cut the pins, each from its lesser end.
+fn pinned_pieces(vertices: [Point], pins: [(Point, Point)]) -> Set<(Point, Point)> {
+  var pieces = Set<(Point, Point)>()
+  for (a, b) in pins {
+    (low, high) = if a < b { (a, b) } else { (b, a) }
+    pieces.extend(consecutive(vertices.filter(v => low <= v <= high and turn(a, b, v) == 0)))
+  }
+
+  pieces
+}
+
 // Counterclockwise triangles whose sides all cancel in pairs, apart from the hull's, cover each
 // place in the hull exactly once.
-pub fn expect_sound<T: Owned>(mesh: Mesh<T>, positions: [Point]) {
+pub fn expect_sound<T: Owned>(mesh: Mesh<T>, positions: [Point], pins: [(Point, Point)] = []) {
   var apexes = Map<(Point, Point), Point>()
   for triangle in mesh.triangles() {
     (a, b, c) = (triangle.a, triangle.b, triangle.c)
@@ -59,7 +79,11 @@ pub fn expect_sound<T: Owned>(mesh: Mesh<T>, positions: [Point]) {
   }
 
   vertices = distinct_sorted(positions)
-  edges = mesh.edges().map(edge => (edge.from, edge.to)).sorted()
+  pieces = pinned_pieces(vertices, pins)
+  listed = mesh.edges()
+  expect Set.of(listed.filter(edge => edge.is_pinned).map(edge => (edge.from, edge.to))) == pieces
+
+  edges = listed.map(edge => (edge.from, edge.to)).sorted()
   if vertices.all(vertex => turn(vertices[0], vertices[vertices.size - 1], vertex) == 0) {
     expect apexes.is_empty() and edges == consecutive(vertices)
     return
@@ -68,8 +92,9 @@ pub fn expect_sound<T: Owned>(mesh: Mesh<T>, positions: [Point]) {
   var unpaired = List<(Point, Point)>(), sides = List<(Point, Point)>()
   for (a, b), left in apexes {
     if apexes.get((b, a)) is some(right) {
-      if a < b { sides.push((a, b)) }
-      expect is_locally_delaunay(a, b, left, right)
+      if b < a { continue }
+      sides.push((a, b))
+      expect pieces.has((a, b)) or is_locally_delaunay(a, b, left, right)
     } else {
       sides.push(if a < b { (a, b) } else { (b, a) })
       unpaired.push((a, b))

@@ -1,0 +1,86 @@
+import delaunay { Edge, Mesh, Pin, Point, PointId }
+import ./rules { at, expect_sound }
+
+fn mesh_of(positions: [Point]) -> (Mesh<Int>, List<PointId>) {
+  var mesh = Mesh<Int>.new()
+  ids = positions.map(position => mesh.insert(position, 0))
+  (mesh, ids)
+}
+
+// West, east, south and north. Left alone, the mesh joins south to north.
+const kite: List<Point> = [at(-8, 0), at(8, 0), at(0, -1), at(0, 1)]
+
+fn held(mesh: Mesh<Int>) -> List<(Point, Point)> {
+  mesh.edges().filter(edge => edge.is_pinned).map(edge => (edge.from, edge.to)).sorted()
+}
+
+test "a pin overrides the Delaunay edge until it's unpinned" {
+  var (mesh, ids) = mesh_of(kite)
+  unpinned = mesh.edges()
+  mesh.pin(ids[1], ids[0])
+  mesh.pin(ids[0], ids[1])
+  expect held(mesh) == [(at(-8, 0), at(8, 0))]
+  expect mesh.pins() == [Pin { from: ids[0], to: ids[1] }] and mesh.pinned_to(ids[1]) == [ids[0]]
+
+  expect mesh.unpin(ids[0], ids[1]) and not mesh.unpin(ids[0], ids[1])
+  expect mesh.edges() == unpinned and mesh.pins().is_empty()
+}
+
+test "a point on a pin splits it for as long as it's there" {
+  var (mesh, ids) = mesh_of(kite)
+  mesh.pin(ids[0], ids[1])
+  middle = mesh.insert(at(3, 0), 0)
+  expect held(mesh) == [(at(-8, 0), at(3, 0)), (at(3, 0), at(8, 0))]
+  _ = mesh.remove(middle)
+  expect held(mesh) == [(at(-8, 0), at(8, 0))]
+}
+
+test "pins can't cross, even at a point, but they can meet there" {
+  var (mesh, ids) = mesh_of(kite)
+  mesh.pin(ids[0], ids[1])
+  expect mesh.pin(ids[2], ids[3]) fails :would_cross(Pin { from: 0, to: 1 })
+
+  middle = mesh.insert(at(0, 0), 0)
+  expect mesh.pin(ids[2], ids[3]) fails :would_cross(Pin { from: 0, to: 1 })
+  mesh.pin(ids[2], middle)
+  mesh.pin(middle, ids[3])
+  expect held(mesh).size == 4
+}
+
+test "a pin follows its point, unless that would drag it across another" {
+  var (mesh, ids) = mesh_of(kite + [at(0, 5)])
+  mesh.pin(ids[0], ids[1])
+  mesh.pin(ids[3], ids[4])
+  before = mesh.edges()
+  expect mesh.move(ids[4], at(1, -50)) fails :would_cross(Pin { from: 0, to: 1 })
+  expect mesh.edges() == before and mesh.position(ids[4]) == at(0, 5)
+
+  mesh.move(ids[4], at(2, 0))
+  expect held(mesh).has((at(0, 1), at(2, 0)))
+}
+
+test "a pin between repeats holds nothing until they part" {
+  var (mesh, ids) = mesh_of(kite + [at(-8, 0)])
+  mesh.pin(ids[0], ids[4])
+  expect held(mesh).is_empty()
+  mesh.move(ids[4], at(9, 0))
+  expect held(mesh) == [(at(-8, 0), at(8, 0)), (at(8, 0), at(9, 0))]
+}
+
+test "a pin needs two points, and goes when either does" {
+  var (mesh, ids) = mesh_of(kite)
+  mesh.pin(ids[0], ids[1])
+  _ = mesh.remove(ids[1])
+  expect mesh.pins().is_empty() and held(mesh).is_empty()
+  expect mesh.pin(ids[0], ids[1]) fails :unknown_point(1)
+  expect mesh.pin(ids[1], ids[0]) fails :unknown_point(1)
+  expect mesh.pin(ids[0], ids[0]) fails :pinned_to_itself(0)
+}
+
+test "a pin may cut every edge of a vertex but one" {
+  positions = [at(-100, 0), at(100, 0), at(0, 1), at(0, 5), at(-10, -1), at(10, -1)]
+  var (mesh, ids) = mesh_of(positions)
+  expect mesh.edges().count(edge => edge.from == at(0, 1) or edge.to == at(0, 1)) == 3
+  mesh.pin(ids[0], ids[1])
+  expect_sound(mesh, positions, [(at(-100, 0), at(100, 0))])
+}
