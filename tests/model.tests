@@ -1,69 +1,134 @@
-// Makes random edits to both a mesh and a plain list of its points, and compares them after each.
+// Makes random edits to both a mesh and plain lists of its points and pins, and compares them after
+// each one.
 
-import delaunay { Mesh, Point, PointId }
+import delaunay { Mesh, Point, PointId, Refusal }
 import random { Rng }
 import ./layouts { Layout }
-import ./rules { expect_sound }
+import ./rules { cross, expect_sound }
 
 data Mark { id: PointId, position: Point, value: Int }
 
-type Pair { mesh: Mesh<Int>, marks: List<Mark> = [] }
+// Each pin has the older id first.
+type Model { marks: List<Mark> = [], pins: List<(PointId, PointId)> = [] }
+
+fn Model.position(self, id: PointId) -> Point {
+  (@marks.first_where(mark => mark.id == id) else panic("a pin's points exist")).position
+}
+
+fn Model.segments(self) -> List<(Point, Point)> {
+  @pins.map(((from, to)) => (@position(from), @position(to)))
+}
+
+// The pins that cross another.
+fn Model.crossed(self) -> List<(PointId, PointId)> {
+  segments = @segments()
+  @pins.filter(
+    ((from, to)) => segments.any(other => cross((@position(from), @position(to)), other))
+  )
+}
+
+type Pair { mesh: Mesh<Int>, model: Model = Model {} }
 
 fn Pair.insert(edit self, position: Point, value: Int) {
   id = @mesh.insert(position, value)
-  @marks.push(Mark { id, position, value })
+  @model.marks.push(Mark { id, position, value })
 }
 
 fn Pair.remove(edit self, index: Int) {
-  mark = @marks.remove(index)
+  mark = @model.marks.remove(index)
+  @model.pins.retain(((from, to)) => from != mark.id and to != mark.id)
   expect @mesh.remove(mark.id) == mark.value
 }
 
 fn Pair.move(edit self, index: Int, to: Point) {
-  expect @mesh.move(@marks[index].id, to) succeeds
-  @marks[index].position = to
+  var wanted = copy @model
+  wanted.marks[index].position = to
+  @attempt(wanted, (edit mesh) => mesh.move(wanted.marks[index].id, to))
+}
+
+fn Pair.pin(edit self, a: PointId, b: PointId) {
+  if a == b { return }
+  var wanted = copy @model
+  wanted.pins.push_unique((min(a, b), max(a, b)))
+  @attempt(wanted, (edit mesh) => mesh.pin(a, b))
+}
+
+fn Pair.unpin(edit self, index: Int) {
+  (from, to) = @model.pins.remove(index)
+  expect @mesh.unpin(to, from)
+}
+
+// An edit has to be refused exactly if pins would cross after it.
+fn Pair.attempt(edit self, wanted: Model, change: fn(edit Mesh<Int>) fails Refusal) {
+  crossed = wanted.crossed()
+  change(edit @mesh) catch refusal {
+    expect refusal is :would_cross(pin) and crossed.has((pin.from, pin.to))
+    return
+  }
+
+  expect crossed.is_empty()
+  @model = wanted
 }
 
 // The number of points hovers around `size`.
 fn Pair.edit_at_random(edit self, layout: Layout, size: Int, edit rng: Rng) {
-  if @marks.is_empty() { return @insert(layout.pick(edit rng), 0) }
-  index = rng.below(@marks.size)
-  if rng.chance(0.4) {
-    @move(index, layout.pick(edit rng))
-  } else if rng.below(2 * size) >= @marks.size {
-    @insert(layout.pick(edit rng), rng.below(1000))
-  } else {
-    @remove(index)
+  count = @model.marks.size
+  if count == 0 { return @insert(layout.pick(edit rng), 0) }
+  index = rng.below(count)
+  match rng.below(10) {
+    0..=1 => @move(index, layout.pick(edit rng))
+    2..=4 => @pin(@model.marks[index].id, @model.marks[rng.below(count)].id)
+    5 if not @model.pins.is_empty() => @unpin(rng.below(@model.pins.size))
+    _ if rng.below(2 * size) >= count => @insert(layout.pick(edit rng), rng.below(1000))
+    else => @remove(index)
   }
 }
 
 fn Pair.expect_agreement(self) {
-  expect @mesh.ids() == @marks.map(mark => mark.id) and @mesh.size() == @marks.size
-  for mark in @marks {
+  marks = @model.marks
+  expect @mesh.ids() == marks.map(mark => mark.id) and @mesh.size() == marks.size
+  for mark in marks {
     expect @mesh.position(mark.id) == mark.position and @mesh.value(mark.id) == mark.value
-    repeats = @marks.filter(other => other.position == mark.position)
+    repeats = marks.filter(other => other.position == mark.position)
     expect @mesh.points_at(mark.position) == repeats.map(other => other.id)
   }
 
-  expect_sound(@mesh, @marks.map(mark => mark.position))
+  expect @mesh.pins().map(pin => (pin.from, pin.to)) == @model.pins.sorted()
+  expect_sound(@mesh, marks.map(mark => mark.position), @model.segments())
 }
 
-// The same points, added in a random order to a new mesh.
-fn Pair.rebuilt(self, edit rng: Rng) -> Mesh<Int> {
-  var mesh = Mesh<Int>.new(), marks = copy @marks
+// A new mesh of the same points in a random order, with each pin added as soon as it can be.
+fn Model.build(self, edit rng: Rng) -> Mesh<Int> {
+  var mesh = Mesh<Int>.new(), marks = copy @marks, ids = Map<PointId, PointId>()
   rng.shuffle(edit marks)
-  for mark in marks { _ = mesh.insert(mark.position, mark.value) }
+  for mark in marks {
+    ids[mark.id] = mesh.insert(mark.position, mark.value)
+    for (from, to) in @pins {
+      if ids.get(from) is some(a) and ids.get(to) is some(b) { mesh.pin(a, b) }
+    }
+  }
+
   mesh
 }
 
 test "any edits keep the rules, and their order leaves no trace" (layout: Layout, seed: u32) {
   var rng = random.new(seed), pair = Pair { mesh: Mesh.new() }
-  size = 2 + rng.below(20)
-  for _ in 0..80 {
+  size = 2 + rng.below(25)
+  for position in layout.picks(rng.below(size), edit rng) { pair.insert(position, 0) }
+  for _ in 0..100 {
     pair.edit_at_random(layout, size, edit rng)
     pair.expect_agreement()
   }
 
-  rebuilt = pair.rebuilt(edit rng)
+  rebuilt = pair.model.build(edit rng)
   expect rebuilt.triangles() == pair.mesh.triangles() and rebuilt.edges() == pair.mesh.edges()
+}
+
+test "long pins through a crowd keep the rules" (layout: Layout, seed: u32) {
+  var rng = random.new(seed), pair = Pair { mesh: Mesh.new() }
+  for position in layout.picks(150, edit rng) { pair.insert(position, 0) }
+  for _ in 0..12 {
+    pair.edit_at_random(layout, 150, edit rng)
+    pair.expect_agreement()
+  }
 }
