@@ -2,10 +2,12 @@
 
 pub module
 
+import ./core/borders
 import ./core/geometry { segments_cross }
 import ./core/graph { Vertex }
 import ./core/sites { Sites }
 import ./core/triangulation { Triangulation }
+import ./core/voronoi
 
 // Coordinates are whole numbers, from -max_coordinate to max_coordinate.
 pub const max_coordinate = geometry.max_coordinate
@@ -25,6 +27,10 @@ pub data Edge { from: Point, to: Point, is_pinned: Bool = false }
 
 // The ids of a pinned segment's ends, `from` and `to`, with the older first.
 pub type Pin = triangulation.Pin
+
+pub type Cell = voronoi.Cell
+pub type Side = voronoi.Side
+pub type Corner = borders.Corner
 
 // Why an edit was refused. A refused edit changes nothing.
 pub type Refusal =
@@ -201,6 +207,17 @@ pub fn Mesh.edges(self) -> List<Edge> {
   }
 
   edges
+}
+
+// A point's Voronoi cell, which pins don't affect. Repeats share one.
+pub fn Mesh.cell(self, id: PointId) -> Cell? {
+  voronoi.cell(@plain.graph, (try @entries.get(id)).vertex)
+}
+
+// The point that's nearest to a position, or none if the mesh is empty. A tie goes to the least
+// position, and then to the oldest point.
+pub fn Mesh.nearest(self, position: Point) -> PointId? {
+  @sites.points(voronoi.nearest(@plain.graph, try @sites.near(position), position))[0]
 }
 
 // The triangulation that the user sees.

@@ -1,6 +1,6 @@
 // Small sets of positions, each of which is awkward in its own way.
 
-import delaunay { Point, max_coordinate }
+import delaunay { Mesh, Point, max_coordinate }
 import random { Rng }
 import ./rules { at }
 
@@ -58,4 +58,19 @@ pub fn Layout.pick(self, edit rng: Rng) -> Point {
 
 pub fn Layout.picks(self, count: Int, edit rng: Rng) -> List<Point> {
   List.filled_by(count, _ => @pick(edit rng))
+}
+
+// Each point's value is its index in the list of positions, which also is its id's in `ids()`.
+pub fn mesh_of(positions: [Point]) -> Mesh<Int> {
+  var mesh = Mesh<Int>.new()
+  for i, position in positions { _ = mesh.insert(position, i) }
+  mesh
+}
+
+// Tries some pins at random, and keeps those that don't cross.
+pub fn add_pins(edit mesh: Mesh<Int>, edit rng: Rng) {
+  ids = mesh.ids()
+  for id in ids {
+    mesh.pin(id, ids[rng.below(ids.size)]) catch _ {}
+  }
 }

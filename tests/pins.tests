@@ -1,11 +1,6 @@
-import delaunay { Edge, Mesh, Pin, Point, PointId }
+import delaunay { Edge, Mesh, Pin, Point }
+import ./layouts { mesh_of }
 import ./rules { at, expect_sound }
-
-fn mesh_of(positions: [Point]) -> (Mesh<Int>, List<PointId>) {
-  var mesh = Mesh<Int>.new()
-  ids = positions.map(position => mesh.insert(position, 0))
-  (mesh, ids)
-}
 
 // West, east, south and north. Left alone, the mesh joins south to north.
 const kite: List<Point> = [at(-8, 0), at(8, 0), at(0, -1), at(0, 1)]
@@ -15,7 +10,8 @@ fn held(mesh: Mesh<Int>) -> List<(Point, Point)> {
 }
 
 test "a pin overrides the Delaunay edge until it's unpinned" {
-  var (mesh, ids) = mesh_of(kite)
+  var mesh = mesh_of(kite)
+  ids = mesh.ids()
   unpinned = mesh.edges()
   mesh.pin(ids[1], ids[0])
   mesh.pin(ids[0], ids[1])
@@ -27,7 +23,8 @@ test "a pin overrides the Delaunay edge until it's unpinned" {
 }
 
 test "a point on a pin splits it for as long as it's there" {
-  var (mesh, ids) = mesh_of(kite)
+  var mesh = mesh_of(kite)
+  ids = mesh.ids()
   mesh.pin(ids[0], ids[1])
   middle = mesh.insert(at(3, 0), 0)
   expect held(mesh) == [(at(-8, 0), at(3, 0)), (at(3, 0), at(8, 0))]
@@ -36,7 +33,8 @@ test "a point on a pin splits it for as long as it's there" {
 }
 
 test "pins can't cross, even at a point, but they can meet there" {
-  var (mesh, ids) = mesh_of(kite)
+  var mesh = mesh_of(kite)
+  ids = mesh.ids()
   mesh.pin(ids[0], ids[1])
   expect mesh.pin(ids[2], ids[3]) fails :would_cross(Pin { from: 0, to: 1 })
 
@@ -48,7 +46,8 @@ test "pins can't cross, even at a point, but they can meet there" {
 }
 
 test "a pin follows its point, unless that would drag it across another" {
-  var (mesh, ids) = mesh_of(kite + [at(0, 5)])
+  var mesh = mesh_of(kite + [at(0, 5)])
+  ids = mesh.ids()
   mesh.pin(ids[0], ids[1])
   mesh.pin(ids[3], ids[4])
   before = mesh.edges()
@@ -60,7 +59,8 @@ test "a pin follows its point, unless that would drag it across another" {
 }
 
 test "a pin between repeats holds nothing until they part" {
-  var (mesh, ids) = mesh_of(kite + [at(-8, 0)])
+  var mesh = mesh_of(kite + [at(-8, 0)])
+  ids = mesh.ids()
   mesh.pin(ids[0], ids[4])
   expect held(mesh).is_empty()
   mesh.move(ids[4], at(9, 0))
@@ -68,7 +68,8 @@ test "a pin between repeats holds nothing until they part" {
 }
 
 test "a pin needs two points, and goes when either does" {
-  var (mesh, ids) = mesh_of(kite)
+  var mesh = mesh_of(kite)
+  ids = mesh.ids()
   mesh.pin(ids[0], ids[1])
   _ = mesh.remove(ids[1])
   expect mesh.pins().is_empty() and held(mesh).is_empty()
@@ -79,7 +80,8 @@ test "a pin needs two points, and goes when either does" {
 
 test "a pin may cut every edge of a vertex but one" {
   positions = [at(-100, 0), at(100, 0), at(0, 1), at(0, 5), at(-10, -1), at(10, -1)]
-  var (mesh, ids) = mesh_of(positions)
+  var mesh = mesh_of(positions)
+  ids = mesh.ids()
   expect mesh.edges().count(edge => edge.from == at(0, 1) or edge.to == at(0, 1)) == 3
   mesh.pin(ids[0], ids[1])
   expect_sound(mesh, positions, [(at(-100, 0), at(100, 0))])

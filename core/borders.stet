@@ -1,0 +1,87 @@
+// Half-planes, and the corners where their edges meet. A corner is an exact fraction until it's
+// handed to the user.
+
+must not panic
+
+import ./geometry { Point, max_coordinate }
+
+// A position that has been rounded to floats.
+pub data Corner { x: F64, y: F64 }
+
+const max_limit = 2 * max_coordinate * max_coordinate
+const max_numerator: i128 = 4 * i128(max_limit) * max_coordinate
+
+type Step = Int where -2 * max_coordinate <= it <= 2 * max_coordinate
+type Limit = Int where -max_limit <= it <= max_limit
+type Numerator = i128 where -max_numerator <= it <= max_numerator
+
+// The half-plane where 2 * (dx * x + dy * y) <= limit. So (dx, dy) points out of it.
+pub type Border { dx: Step, dy: Step, limit: Limit }
+
+// The position (x / 2w, y / 2w).
+pub type Meeting { x: Numerator, y: Numerator, w: Int } where w > 0
+
+// The half-plane that's at least as near to `site` as to `neighbour`.
+pub fn bisector(site: Point, neighbour: Point) -> Border {
+  Border { dx: neighbour.x - site.x, dy: neighbour.y - site.y, limit: norm(neighbour) - norm(site) }
+}
+
+fn norm(point: Point) -> Int { point.x * point.x + point.y * point.y }
+
+// Positive if `next` could come after this border, counterclockwise around a convex region.
+pub fn Border.turn(self, next: Border) -> Int { @dx * next.dy - @dy * next.dx }
+
+pub fn Border.meet(self, next: Border) -> Meeting {
+  require @turn(next) > 0
+  claim is_on(result, self) and is_on(result, next)
+
+  Meeting {
+    x: i128(@limit) * next.dy - i128(next.limit) * @dy,
+    y: i128(next.limit) * @dx - i128(@limit) * next.dx,
+    w: @turn(next),
+  }
+}
+
+pub fn Meeting.rounded(self) -> Corner {
+  Corner { x: quotient(@x, 2 * i128(@w)), y: quotient(@y, 2 * i128(@w)) }
+}
+
+// Dividing before converting gives equal fractions the same float, so cells that share a corner
+// agree on it to the last bit.
+fn quotient(numerator: i128, denominator: i128) -> F64 {
+  require 0 < denominator <= 2 * i128(Int.max_value())
+
+  scale: i128 = 1 << 62
+  F64(numerator / denominator) + F64(numerator % denominator * scale / denominator) / F64(scale)
+}
+
+// Where the bisectors of a triangle's sides meet is equally far from its corners.
+pub proof fn a_corner_is_equidistant(site: Point, first: Point, second: Point) {
+  require bisector(site, first).turn(bisector(site, second)) > 0
+
+  spec corner = bisector(site, first).meet(bisector(site, second))
+  claim scaled_gap(corner, site) == scaled_gap(corner, first)
+  claim scaled_gap(corner, site) == scaled_gap(corner, second)
+
+  on_the_bisector(corner, site, first)
+  on_the_bisector(corner, site, second)
+}
+
+proof fn on_the_bisector(corner: Meeting, site: Point, neighbour: Point) {
+  require is_on(corner, bisector(site, neighbour))
+  claim scaled_gap(corner, site) == scaled_gap(corner, neighbour)
+
+  spec border = bisector(site, neighbour)
+  prove scaled_gap(corner, site) - scaled_gap(corner, neighbour)
+    == 4 * corner.w * (border.dx * corner.x + border.dy * corner.y - border.limit * corner.w)
+}
+
+spec fn is_on(corner: Meeting, border: Border) -> Bool {
+  border.dx * corner.x + border.dy * corner.y == border.limit * corner.w
+}
+
+// The squared distance, times (2w)².
+spec fn scaled_gap(corner: Meeting, point: Point) -> Int {
+  (corner.x - 2 * corner.w * point.x) * (corner.x - 2 * corner.w * point.x)
+    + (corner.y - 2 * corner.w * point.y) * (corner.y - 2 * corner.w * point.y)
+}

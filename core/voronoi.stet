@@ -1,0 +1,61 @@
+// Voronoi cells, which are read from the Delaunay triangulation of the points alone.
+
+import ./borders { Corner, bisector }
+import ./geometry { Point, circle_depth, squared_distance }
+import ./graph { Edge, Graph, Vertex }
+
+// A piece of the perpendicular bisector of a cell's site and its neighbour, with the cell on its
+// left. It has no start if it comes from infinity, and no end if it goes there.
+pub data Side { neighbour: Point, start: Corner?, end: Corner? }
+
+// The part of the plane that's no further from a site than from any other. Its sides run
+// counterclockwise, from the one that has no start if it's unbounded. A lone site's cell has no
+// sides, and one in the middle of a chain has two whole lines.
+pub type Cell { pub readonly site: Point, pub readonly sides: List<Side> }
+
+pub Cell is Equal
+
+pub fn cell(graph: Graph, vertex: Vertex) -> Cell {
+  site = graph.position(vertex)
+  spokes = graph.spokes(vertex).filter(spoke => has_side(graph, spoke))
+  first = spokes.find_where(spoke => not graph.has_triangle(spoke.twin())) else 0
+  neighbours = (spokes[first..] + spokes[..first]).map(spoke => graph.end(spoke))
+
+  count = neighbours.size
+  ends = List.filled_by(count, i => corner(site, neighbours[i], neighbours[(i + 1) % count]))
+  sides = List.filled_by(count, i => {
+    Side { neighbour: neighbours[i], start: ends[(i + count - 1) % count], end: ends[i] }
+  })
+
+  Cell { site, sides }
+}
+
+pub fn Cell.is_bounded(self) -> Bool { @sides.first() is some(side) and side.start is not none }
+
+// An edge whose two triangles share a circle joins cells that only touch at a corner.
+fn has_side(graph: Graph, edge: Edge) -> Bool {
+  not graph.has_triangle(edge)
+    or not graph.has_triangle(edge.twin())
+    or circle_depth(graph.start(edge), graph.end(edge), graph.apex(edge), graph.apex(edge.twin()))
+      != 0
+}
+
+fn corner(site: Point, neighbour: Point, next: Point) -> Corner? {
+  (first, second) = (bisector(site, neighbour), bisector(site, next))
+  if first.turn(second) > 0 { first.meet(second).rounded() } else { none }
+}
+
+// The vertex whose cell a position is in, or the least if it's on a boundary. Any other vertex has
+// a neighbour that's nearer, or else as near and lesser, since tied vertices share an empty circle
+// and the least of those is joined to the rest.
+pub fn nearest(graph: Graph, from: Vertex, goal: Point) -> Vertex {
+  var best = from
+  loop {
+    neighbours = graph.spokes(best).map(spoke => graph.target(spoke))
+    rival = neighbours.min_by(vertex => rank(graph.position(vertex), goal)) else return best
+    if rank(graph.position(best), goal) < rank(graph.position(rival), goal) { return best }
+    best = rival
+  }
+}
+
+fn rank(site: Point, goal: Point) -> (Int, Point) { (squared_distance(site, goal), site) }
