@@ -30,6 +30,7 @@ pub type Pin = triangulation.Pin
 
 pub type Cell = voronoi.Cell
 pub type Side = voronoi.Side
+pub type Polygon = voronoi.Polygon
 pub type Corner = borders.Corner
 
 // Why an edit was refused. A refused edit changes nothing.

@@ -28,8 +28,41 @@ pub fn bisector(site: Point, neighbour: Point) -> Border {
 
 fn norm(point: Point) -> Int { point.x * point.x + point.y * point.y }
 
+// The sides of the rectangle that has two opposite corners.
+pub fn frame(a: Point, b: Point) -> List<Border> {
+  [
+    Border { dx: 1, dy: 0, limit: 2 * max(a.x, b.x) },
+    Border { dx: 0, dy: 1, limit: 2 * max(a.y, b.y) },
+    Border { dx: -1, dy: 0, limit: -2 * min(a.x, b.x) },
+    Border { dx: 0, dy: -1, limit: -2 * min(a.y, b.y) },
+  ]
+}
+
 // Positive if `next` could come after this border, counterclockwise around a convex region.
 pub fn Border.turn(self, next: Border) -> Int { @dx * next.dy - @dy * next.dx }
+
+// Orders borders by the way that they face, counterclockwise from the x axis.
+pub fn Border.comes_before(self, other: Border) -> Bool {
+  if @faces_up() != other.faces_up() { @faces_up() } else { @turn(other) > 0 }
+}
+
+pub fn Border.faces_same_way(self, other: Border) -> Bool {
+  @turn(other) == 0 and @faces_up() == other.faces_up()
+}
+
+fn Border.faces_up(self) -> Bool { @dy > 0 or (@dy == 0 and @dx > 0) }
+
+// Whether a parallel border keeps this one from being a side of a region that has some area.
+pub fn Border.is_hidden_by(self, other: Border) -> Bool {
+  mine = i128(@limit) * (other.dx.abs() + other.dy.abs())
+  theirs = i128(other.limit) * (@dx.abs() + @dy.abs())
+  if @faces_same_way(other) { theirs < mine } else { mine + theirs <= 0 }
+}
+
+// Whether a position is strictly inside the half-plane.
+pub fn Border.surrounds(self, corner: Meeting) -> Bool {
+  corner.x * @dx + corner.y * @dy < i128(@limit) * corner.w
+}
 
 pub fn Border.meet(self, next: Border) -> Meeting {
   require @turn(next) > 0

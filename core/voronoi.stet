@@ -1,6 +1,6 @@
 // Voronoi cells, which are read from the Delaunay triangulation of the points alone.
 
-import ./borders { Corner, bisector }
+import ./borders { Border, Corner, Meeting, bisector, frame }
 import ./geometry { Point, circle_depth, squared_distance }
 import ./graph { Edge, Graph, Vertex }
 
@@ -14,6 +14,20 @@ pub data Side { neighbour: Point, start: Corner?, end: Corner? }
 pub type Cell { pub readonly site: Point, pub readonly sides: List<Side> }
 
 pub Cell is Equal
+
+// A convex polygon, whose corners run counterclockwise. It's empty if it would have no area.
+pub data Polygon { corners: List<Corner> }
+
+pub fn Polygon.area(self) -> F64 {
+  var twice = 0.0
+  for i in 2..@corners.size {
+    (a, b, c) = (@corners[0], @corners[i - 1], @corners[i])
+    twice += (b.x - a.x) * (c.y - a.y) - (b.y - a.y) * (c.x - a.x)
+  }
+
+  // Rounding its corners can turn a very thin polygon over.
+  twice.abs() / 2.0
+}
 
 pub fn cell(graph: Graph, vertex: Vertex) -> Cell {
   site = graph.position(vertex)
@@ -31,6 +45,49 @@ pub fn cell(graph: Graph, vertex: Vertex) -> Cell {
 }
 
 pub fn Cell.is_bounded(self) -> Bool { @sides.first() is some(side) and side.start is not none }
+
+// The part of a cell that's in a rectangle, given two opposite corners of that. It's clipped
+// exactly, and only then rounded.
+pub fn Cell.within(self, a: Point, b: Point) -> Polygon {
+  walls = frame(a, b)
+  own = @sides.map(side => bisector(@site, side.neighbour))
+
+  // One of the cell's sides can only be cut short by a wall, or by the two beside it.
+  var kept = List<(Border, Meeting)>()
+  for i, border in own {
+    (previous, next) = (own[(i + own.size - 1) % own.size], own[(i + 1) % own.size])
+    if start_of(border, [previous, next] + walls[..]) is some(start) { kept.push((border, start)) }
+  }
+
+  all = walls + own
+  for wall in walls {
+    // If a side runs along a wall, it has been found already.
+    if kept.any(((side, _)) => side.faces_same_way(wall)) { continue }
+    if start_of(wall, all) is some(start) { kept.push((wall, start)) }
+  }
+
+  kept.sort_with((first, second) => first.0.comes_before(second.0))
+  Polygon { corners: kept.map(((_, start)) => start.rounded()) }
+}
+
+// Where a border's side of the region that some others enclose starts, or none if it has no side.
+fn start_of(border: Border, others: [Border]) -> Meeting? {
+  var start: Meeting? = none
+  for other in others {
+    turn = other.turn(border)
+    if turn == 0 and border.is_hidden_by(other) { return none }
+    if turn > 0 and (start is not some(latest) or not other.surrounds(latest)) {
+      start = other.meet(border)
+    }
+  }
+
+  corner = start else panic("a rectangle cuts every line short")
+  if others.all(other => border.turn(other) <= 0 or other.surrounds(corner)) {
+    corner
+  } else {
+    none
+  }
+}
 
 // An edge whose two triangles share a circle joins cells that only touch at a corner.
 fn has_side(graph: Graph, edge: Edge) -> Bool {

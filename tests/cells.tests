@@ -1,6 +1,7 @@
 import big { Integer }
 import delaunay { Corner, Mesh, Point, Side }
 import random
+import ./areas { area, rectangle, site_share }
 import ./layouts { Layout, add_pins, mesh_of }
 import ./rules { at, distinct_sorted, turn }
 
@@ -120,4 +121,39 @@ test "the nearest point is the one that a search of all finds" (
     best = try positions.find_min_by(position => (gap(position, goal), position))
     expect mesh.nearest(goal) == mesh.ids()[best]
   }
+}
+
+test "a cell is cut to a rectangle, whichever corners name it" {
+  mesh = mesh_of([at(0, 0), at(4, 0)])
+  cell = try mesh.cell(mesh.ids()[0])
+  part = cell.within(at(9, -1), at(-1, 1))
+  expect part.corners.map(c => (c.x, c.y)) == [(2.0, -1.0), (2.0, 1.0), (-1.0, 1.0), (-1.0, -1.0)]
+  expect part.area() == 6.0
+
+  // These have a wall along the cell's side, or no width.
+  expect cell.within(at(-1, -1), at(2, 1)) == part
+  expect cell.within(at(2, -1), at(9, 1)).corners.is_empty()
+  expect cell.within(at(0, -1), at(0, 1)).corners.is_empty()
+}
+
+test "the cells share out any rectangle by which site is nearest" (layout: Layout, seed: u32) {
+  var rng = random.new(seed)
+  sites = distinct_sorted(layout.picks(1 + rng.below(16), edit rng))
+  mesh = mesh_of(sites)
+  (a, b) = (layout.pick(edit rng), layout.pick(edit rng))
+  whole = rectangle(at(min(a.x, b.x), min(a.y, b.y)), at(max(a.x, b.x), max(a.y, b.y)))
+
+  // A corner may be off by a rounding error, which moves the sides on both sides of it.
+  size = F64([a.x, a.y, b.x, b.y].sum(n => n.abs()))
+  slack = 1e-14 * size * F64((a.x - b.x).abs() + (a.y - b.y).abs())
+  var total = 0.0
+  for i, id in mesh.ids() {
+    part = (try mesh.cell(id)).within(a, b)
+    wanted = area(site_share(sites[i], sites, whole))
+    expect (part.area() - wanted).abs() <= slack and (area(part.corners) - wanted).abs() <= slack
+    expect part.corners.is_empty() or part.corners.size >= 3
+    total += part.area()
+  }
+
+  expect (total - area(whole)).abs() <= slack
 }
