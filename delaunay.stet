@@ -5,6 +5,7 @@ pub module
 import ./core/borders
 import ./core/geometry { segments_cross }
 import ./core/graph { Vertex }
+import ./core/sibson
 import ./core/sites { Sites }
 import ./core/triangulation { Triangulation }
 import ./core/voronoi
@@ -32,6 +33,12 @@ pub type Cell = voronoi.Cell
 pub type Side = voronoi.Side
 pub type Polygon = voronoi.Polygon
 pub type Corner = borders.Corner
+
+// How much a point counts toward the value at some position.
+pub data Weight { id: PointId, weight: F64 }
+
+// The same, with the point's value, which is borrowed from the mesh.
+pub data Share<T> { value: read T, weight: F64 }
 
 // Why an edit was refused. A refused edit changes nothing.
 pub type Refusal =
@@ -219,6 +226,35 @@ pub fn Mesh.cell(self, id: PointId) -> Cell? {
 // position, and then to the oldest point.
 pub fn Mesh.nearest(self, position: Point) -> PointId? {
   @sites.points(voronoi.nearest(@plain.graph, try @sites.near(position), position))[0]
+}
+
+// A position's natural neighbours, which pins don't affect. Their weights are positive and add up
+// to 1, apart from rounding, and repeats split their vertex's equally. Outside the convex hull
+// there are none.
+pub fn Mesh.weights(self, position: Point) -> List<Weight> {
+  near = @sites.near(position) else return []
+  var weights = List<Weight>()
+  for (vertex, weight) in sibson.weights(@plain.graph, near, position) {
+    ids = @sites.points(vertex)
+    for id in ids { weights.push(Weight { id, weight: weight / F64(ids.size) }) }
+  }
+
+  weights
+}
+
+// Has `blend` combine the values of a position's natural neighbours, of which there's at least one.
+// Outside the convex hull it isn't called, and the result is none.
+pub fn Mesh.interpolate<T: Owned, R: Owned, E>(
+  self,
+  position: Point,
+  blend: fn([Share<T>]) -> R fails E,
+) -> R? fails E {
+  var shares = List<Share<T>>()
+  for part in @weights(position) {
+    shares.push(Share { value: @entries[part.id].value, weight: part.weight })
+  }
+
+  if shares.is_empty() { none } else { some(blend(shares)) }
 }
 
 // The triangulation that the user sees.
