@@ -111,6 +111,22 @@ pub fn Mesh.insert(edit self, position: Point, take value: T) -> PointId {
   id
 }
 
+// Adds many points, and returns their ids in the same order. The result is the same as from
+// `insert`, but it's quicker, and far quicker for the rows of a grid.
+pub fn Mesh.insert_all(edit self, take points: List<(Point, T)>) -> List<PointId> {
+  ids = List.filled_by(points.size, i => @next_id + PointId(i))
+  @next_id += PointId(points.size)
+
+  positions = points.map(point => point.0)
+  var vertices = List.filled(points.size, Vertex(0))
+  for i in sites.insertion_order(positions) { vertices[i] = @occupy(positions[i], ids[i]) }
+  for i, (position, value) in take points {
+    @entries[ids[i]] = Entry { position, vertex: vertices[i], value }
+  }
+
+  ids
+}
+
 // Removes a point and its pins. Returns its value, or none if it isn't in the mesh.
 pub fn Mesh.remove(edit self, id: PointId) -> T? {
   for partner in @pinned_to(id) { _ = @unpin(id, partner) }

@@ -1,6 +1,7 @@
 // Numbers the vertices, records which points share each one, and finds a vertex near any position,
 // so that a walk from there is usually a few steps.
 
+import random
 import sorted { SortedMap }
 import ./geometry { Coordinate, Point, max_coordinate }
 import ./graph { Vertex }
@@ -57,6 +58,20 @@ pub fn Sites.enter(edit self, vertex: Vertex, id: PointId) {
 pub fn Sites.leave(edit self, vertex: Vertex, id: PointId) {
   edit ids = @residents[u32(vertex)]
   ids.remove(ids.partition_point(other => other < id))
+}
+
+// A quick order in which to insert some positions, as indexes. A random order keeps the flips few,
+// and a sorted one keeps memory in cache. So this takes random samples that double in size, and
+// sorts each one. The mesh doesn't depend on the order, and nor then on the seed.
+pub fn insertion_order(positions: [Point]) -> List<Int> {
+  var order = List.filled_by(positions.size, i => i), rng = random.new(1), end = order.size
+  rng.shuffle(edit order)
+  while end > 1 {
+    order[end / 2..end].sort_by_int(i => Int(z_order(positions[i])))
+    end /= 2
+  }
+
+  order
 }
 
 // A position's place along the Z-order curve, which interleaves the bits of its coordinates.

@@ -1,6 +1,6 @@
 import delaunay { Edge, Mesh, Triangle }
 import random
-import ./layouts { Layout }
+import ./layouts { Layout, add_pins, mesh_of }
 import ./rules { at, expect_sound }
 
 test "collinear points form a chain, until one leaves the line" {
@@ -71,4 +71,22 @@ test "the mesh is sound all the way down to nothing" (layout: Layout, seed: u32)
     positions.remove(victim)
     expect_sound(mesh, positions)
   }
+}
+
+test "a batch gives the same mesh and ids as one insert after another" (layout: Layout, seed: u32) {
+  var rng = random.new(seed)
+  var singly = mesh_of(layout.picks(rng.below(10), edit rng))
+  add_pins(edit singly, edit rng)
+  var batched = copy singly
+  points = layout.picks(rng.below(40), edit rng).map(position => (position, rng.below(1000)))
+  ids = points.map(((position, value)) => singly.insert(position, value))
+  expect batched.insert_all(points) == ids and batched.edges() == singly.edges()
+  for id in singly.ids() {
+    position = try singly.position(id)
+    expect batched.position(id) == position and batched.value(id) == singly.value(id)
+    expect batched.points_at(position) == singly.points_at(position)
+    expect batched.cell(id) == singly.cell(id)
+  }
+
+  expect batched.insert(at(0, 0), 0) == singly.insert(at(0, 0), 0)
 }
