@@ -1,0 +1,154 @@
+// Times each operation on large meshes, including awkward ones, and checks what can be counted.
+// Its argument is the number of points.
+
+import delaunay { Mesh, Point, PointId, max_coordinate }
+import math { tau }
+import random { Rng }
+
+fn at(x: Int, y: Int) -> Point { Point.of(x, y) else panic("the layouts are in range") }
+
+fn check(is_true: Bool, what: Str) {
+  if not is_true { panic("it isn't true that {what}") }
+}
+
+fn timed(what: Str, work: fn()) {
+  start = Clock.monotonic()
+  work()
+  Console.print("{what.pad_end(52)}{(Clock.monotonic() - start).ms()} ms")
+}
+
+fn anywhere(edit rng: Rng) -> Point {
+  at(
+    rng.between(1 - max_coordinate, max_coordinate - 1),
+    rng.between(1 - max_coordinate, max_coordinate - 1),
+  )
+}
+
+fn twice_covered(mesh: Mesh<F64>) -> Int {
+  mesh.triangles()
+    .sum(t => ((t.b.x - t.a.x) * (t.c.y - t.a.y) - (t.b.y - t.a.y) * (t.c.x - t.a.x)).abs())
+}
+
+fn scattered(count: Int) {
+  far = max_coordinate
+  var rng = random.new(1), mesh = Mesh<F64>.new()
+  corners = [at(-far, -far), at(far, -far), at(far, far), at(-far, far)]
+  points = (corners + List.filled_by(count - 4, _ => anywhere(edit rng))).map(p => (p, F64(p.x)))
+  timed("scattered: insert each", () => {
+    for (position, value) in points { _ = mesh.insert(position, value) }
+  })
+
+  var batched = Mesh<F64>.new()
+  timed("scattered: insert all at once", () => { _ = batched.insert_all(points) })
+  timed("scattered: list the triangles", () => {
+    check(twice_covered(mesh) == 8 * far * far, "the triangles cover the square")
+  })
+
+  timed("scattered: interpolate as many times", () => {
+    for _ in 0..count {
+      goal = anywhere(edit rng)
+      x = mesh.interpolate(goal, shares => shares.sum(share => share.weight * share.value))
+      check(x is some(found) and (found - F64(goal.x)).abs() < 1e-5, "a slope is reproduced")
+    }
+  })
+
+  ids = mesh.ids()
+  timed("scattered: find each as the nearest", () => {
+    for id in ids {
+      check(mesh.nearest(points[Int(id)].0) == id, "a point is nearest to itself")
+    }
+  })
+
+  timed("scattered: measure each cell", () => {
+    total =
+      ids.sum(id => (mesh.cell(id) else panic("no cell")).within(corners[0], corners[2]).area())
+    check((total / F64(4 * far * far) - 1.0).abs() < 1e-9, "the cells cover the square")
+  })
+
+  timed("scattered: pin a diagonal", () => mesh.pin(ids[0], ids[2]) catch e { panic("{e}") })
+  timed("scattered: move each, with the pin", () => {
+    for id in ids[4..] {
+      mesh.move(id, anywhere(edit rng)) catch e { panic("{e}") }
+    }
+  })
+
+  check(twice_covered(mesh) == 8 * far * far, "the triangles still cover the square")
+  timed("scattered: remove each", () => remove_all(edit mesh))
+}
+
+fn remove_all(edit mesh: Mesh<F64>) {
+  for id in reverse mesh.ids() { _ = mesh.remove(id) }
+  check(mesh.size() == 0 and mesh.edges().is_empty(), "nothing is left")
+}
+
+// Every square of a grid is a tie.
+fn grid(count: Int) {
+  side = count.isqrt()
+  var mesh = Mesh<F64>.new()
+  timed("grid: insert all at once", () => {
+    _ = mesh.insert_all(List.filled_by(side * side, i => (at(i % side, i / side), 0.0)))
+  })
+
+  ids = mesh.ids()
+  timed("grid: pin a long ridge across each band of rows", () => {
+    for row in 0..side - 7 by 7 {
+      mesh.pin(ids[row * side], ids[(row + 8) * side - 1]) catch e { panic("{e}") }
+    }
+  })
+
+  check(mesh.triangles().size == 2 * (side - 1) * (side - 1), "each square has two triangles")
+}
+
+// One point beside a long chain is joined to all of it.
+fn chain(count: Int) {
+  var mesh = Mesh<F64>.new()
+  timed("chain: insert all at once", () => {
+    _ = mesh.insert_all(List.filled_by(count, i => (at(3 * i, -2 * i), 0.0)))
+  })
+
+  timed("chain: add and remove a point beside it", () => {
+    apex = mesh.insert(at(5, 5), 0.0)
+    check(mesh.triangles().size == count - 1, "each link has a triangle")
+    _ = mesh.remove(apex)
+  })
+
+  check(mesh.edges().size == count - 1, "it's a chain again")
+}
+
+// The hub of a wheel is joined to most of its rim.
+fn wheel(count: Int) {
+  radius = F64(max_coordinate)
+  var mesh = Mesh<F64>.new()
+  timed("wheel: insert the rim", () => {
+    _ = mesh.insert_all(List.filled_by(count, i => {
+      angle = tau * F64(i) / F64(count)
+      (at(whole(radius * angle.cos()), whole(radius * angle.sin())), 0.0)
+    }))
+  })
+
+  before = mesh.edges()
+  timed("wheel: add, measure and remove the hub", () => {
+    hub = mesh.insert(at(0, 0), 0.0)
+    cell = mesh.cell(hub) else panic("no cell")
+    part = cell.within(at(-max_coordinate, -max_coordinate), at(max_coordinate, max_coordinate))
+    check((part.area() / (tau * radius * radius / 8.0) - 1.0).abs() < 1e-4, "its cell is a disc")
+    _ = mesh.remove(hub)
+  })
+
+  check(mesh.edges() == before, "the hub leaves no trace")
+}
+
+fn whole(x: F64) -> Int { x.round().to_int() else panic("the wheel is in range") }
+
+fn main() {
+  count = if Env.args() is [arg] {
+    arg.to_int() else panic("give a number of points")
+  } else {
+    100_000
+  }
+
+  scattered(count)
+  grid(count)
+  chain(count)
+  wheel(count)
+}
