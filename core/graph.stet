@@ -25,6 +25,19 @@ pub fn Graph.new() -> Graph { Graph {} }
 
 pub fn Graph.position(self, vertex: Vertex) -> Point { @nodes[u32(vertex)].position }
 
+// The vertices that have edges.
+pub fn Graph.joined_vertices(self) -> List<Vertex> {
+  var vertices = List<Vertex>()
+  for number, node in @nodes {
+    if node.edge is not none { vertices.push(Vertex(u32(number))) }
+  }
+
+  vertices
+}
+
+// The number of edges that there's memory for.
+pub fn Graph.capacity(self) -> Int { @links.size / 2 }
+
 // One of the edges that leave a vertex.
 pub fn Graph.edge_from(self, vertex: Vertex) -> Edge? { @nodes[u32(vertex)].edge }
 
@@ -121,6 +134,12 @@ pub fn Graph.delete(edit self, edge: Edge) {
   @detach(edge)
   @detach(edge.twin())
   @vacant.push(edge.undirected())
+}
+
+pub fn Graph.delete_all_edges(edit self) {
+  @links.clear()
+  @vacant.clear()
+  for edit node in @nodes { node.edge = none }
 }
 
 // Returns an edge whose halves both have to be attached.

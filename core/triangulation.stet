@@ -3,8 +3,11 @@
 
 import ./geometry { Point, should_flip, twice_area }
 import ./graph { Edge, Graph, Vertex }
-import ./sites { PointId }
+import ./sites { PointId, insertion_order }
 import ./walk
+
+// Flipping each edge this many times takes about as long as building the triangulation again.
+const flips_per_rebuilt_edge = 16
 
 // A pinned segment. `from` is the older point.
 pub data Pin { from: PointId, to: PointId }
@@ -71,7 +74,7 @@ pub fn Triangulation.pin(edit self, from: Vertex, to: Vertex, pins: [Pin]) {
     vertex = reached
   }
 
-  @restore(suspects)
+  _ = @restore(suspects, max_flips: none)
 }
 
 // Releases the edges that a pin holds between two vertices.
@@ -89,7 +92,7 @@ pub fn Triangulation.unpin(edit self, from: Vertex, to: Vertex, pin: Pin) {
     vertex = reached
   }
 
-  @restore(suspects)
+  @restore_or_rebuild(suspects)
 }
 
 // The pins on the edges that a segment crosses, and on those of the vertices that it passes
@@ -167,7 +170,7 @@ fn Triangulation.cut_out(edit self, vertex: Vertex, spokes: [Edge]) {
   for spoke in spokes { @graph.delete(spoke) }
 
   added = if gap is none { @fill_star(rim, @graph.position(vertex)) } else { @fill_bays(rim) }
-  @restore(rim + added)
+  @restore_or_rebuild(rim + added)
 }
 
 // Triangulates a hole, all of whose rim can be seen from `centre`. Returns the new edges.
@@ -246,10 +249,14 @@ fn Triangulation.restore_around(edit self, vertex: Vertex) {
   }
 }
 
-// Flips edges until none needs it, given all those that may need it now.
-fn Triangulation.restore(edit self, take suspects: List<Edge>) {
+// Flips edges until none needs it, given all those that may need it now. Returns false if it gave
+// up.
+fn Triangulation.restore(edit self, take suspects: List<Edge>, max_flips: Int?) -> Bool {
+  var flips = 0
   while suspects.pop() is some(edge) {
     if not @needs_flip(edge) { continue }
+    if flips == max_flips { return false }
+    flips += 1
     @graph.flip(edge)
     twin = edge.twin()
     suspects.extend([
@@ -259,4 +266,26 @@ fn Triangulation.restore(edit self, take suspects: List<Edge>) {
       @graph.before(twin),
     ])
   }
+
+  true
+}
+
+// Changing k edges can take k² flips, as when a pin between two long rows is released. There's only
+// one right result, so it's safe to give up on those and start again.
+fn Triangulation.restore_or_rebuild(edit self, take suspects: List<Edge>) {
+  if @restore(suspects, max_flips: flips_per_rebuilt_edge * @graph.capacity()) { return }
+
+  vertices = @graph.joined_vertices()
+  positions = vertices.map(vertex => @graph.position(vertex))
+  held = @holders.map((edge, pins) => (@graph.origin(edge), @graph.target(edge), copy pins))
+  @graph.delete_all_edges()
+  @holders.clear()
+
+  var previous: Vertex? = none
+  for i in insertion_order(positions) {
+    @insert(vertices[i], positions[i], previous)
+    previous = vertices[i]
+  }
+
+  for (from, to, pins) in held { @pin(from, to, pins) }
 }

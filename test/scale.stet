@@ -115,6 +115,20 @@ fn chain(count: Int) {
   check(mesh.edges().size == count - 1, "it's a chain again")
 }
 
+// A pin between two rows cuts every edge that joins them.
+fn valley(count: Int) {
+  var mesh = Mesh<F64>.new()
+  _ = mesh.insert_all(List.filled_by(count, i => (at(i / 2, i % 2 * 1000), 0.0)))
+  (west, east) = (mesh.insert(at(-1, 500), 0.0), mesh.insert(at(count / 2 + 1, 501), 0.0))
+  before = mesh.edges()
+  timed("valley: pin and unpin its floor", () => {
+    mesh.pin(west, east) catch e { panic("{e}") }
+    _ = mesh.unpin(west, east)
+  })
+
+  check(mesh.edges() == before, "the pin leaves no trace")
+}
+
 // The hub of a wheel is joined to most of its rim.
 fn wheel(count: Int) {
   radius = F64(max_coordinate)
@@ -150,5 +164,6 @@ fn main() {
   scattered(count)
   grid(count)
   chain(count)
+  valley(count)
   wheel(count)
 }

@@ -86,3 +86,21 @@ test "a pin may cut every edge of a vertex but one" {
   mesh.pin(ids[0], ids[1])
   expect_sound(mesh, positions, [(at(-100, 0), at(100, 0))])
 }
+
+test "an edit that needs too many flips rebuilds the mesh, and keeps the other pins" {
+  rows = List.filled_by(600, i => at(i / 2 * 10, i % 2 * 1000))
+  positions = [at(-10, 500), at(3000, 501), at(-500, 1001), at(3500, 1002)] + rows
+  var mesh = mesh_of(positions + [at(7, 7)])
+  ids = mesh.ids()
+  _ = mesh.remove(ids[604])
+  mesh.pin(ids[2], ids[3])
+  mesh.pin(ids[4], ids[20])
+  mesh.pin(ids[0], ids[1])
+  expect mesh.unpin(ids[0], ids[1])
+  expect_sound(mesh, positions, [(positions[2], positions[3]), (positions[4], positions[20])])
+
+  // It can still be edited.
+  expect mesh.unpin(ids[2], ids[3]) and mesh.unpin(ids[4], ids[20])
+  _ = mesh.insert(at(9, 9), 0)
+  expect_sound(mesh, positions + [at(9, 9)])
+}

@@ -90,3 +90,17 @@ test "a batch gives the same mesh and ids as one insert after another" (layout: 
 
   expect batched.insert(at(0, 0), 0) == singly.insert(at(0, 0), 0)
 }
+
+fn whole(x: F64) -> Int { x.to_int() else panic("it's finite") }
+
+test "the hub of an ellipse can be removed, though that needs too many flips" {
+  positions = List.filled_by(1000, i => {
+    angle = F64(i) / 159.2
+    at(whole(1e9 * angle.cos()), whole(8e8 * angle.sin()))
+  })
+
+  var mesh = mesh_of(positions)
+  hub = mesh.insert(at(0, 0), 0)
+  _ = mesh.remove(hub)
+  expect_sound(mesh, positions)
+}
