@@ -88,11 +88,11 @@ test "a pin may cut every edge of a vertex but one" {
 }
 
 test "an edit that needs too many flips rebuilds the mesh, and keeps the other pins" {
-  rows = List.filled_by(600, i => at(i / 2 * 10, i % 2 * 1000))
-  positions = [at(-10, 500), at(3000, 501), at(-500, 1001), at(3500, 1002)] + rows
+  rows = List.filled_by(2000, i => at(i / 2 * 10, i % 2 * 1000))
+  positions = [at(-10, 500), at(10_000, 501), at(-500, 1001), at(10_500, 1002)] + rows
   var mesh = mesh_of(positions + [at(7, 7)])
   ids = mesh.ids()
-  _ = mesh.remove(ids[604])
+  _ = mesh.remove(ids[2004])
   mesh.pin(ids[2], ids[3])
   mesh.pin(ids[4], ids[20])
   mesh.pin(ids[0], ids[1])
