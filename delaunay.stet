@@ -129,7 +129,7 @@ pub fn Mesh.insert_all(edit self, take points: List<(Point, T)>) -> List<PointId
 
 // Removes a point and its pins. Returns its value, or none if it isn't in the mesh.
 pub fn Mesh.remove(edit self, id: PointId) -> T? {
-  for partner in @pinned_to(id) { _ = @unpin(id, partner) }
+  for partner in @pinned_to(id) { _ = @unpin(partner, id) }
   entry = try @entries.swap_remove(id)
   @vacate(entry.vertex, id)
   take entry.value
@@ -146,13 +146,13 @@ pub fn Mesh.move(edit self, id: PointId, to: Point) fails Refusal {
     if @obstacle(partner, to, id) is some(pin) { fail :would_cross(pin) }
   }
 
-  for partner in partners { @lift(Pin.between(id, partner)) }
+  for partner in partners { @lift(partner, id) }
   @vacate(@entries[id].vertex, id)
   vertex = @occupy(to, id)
   edit entry = @entries[id]
   entry.position = to
   entry.vertex = vertex
-  for partner in partners { @lay(Pin.between(id, partner)) }
+  for partner in partners { @lay(partner, id) }
 }
 
 // Keeps the segment between two points in the mesh, as one edge or, if other points are on it, as
@@ -166,7 +166,7 @@ pub fn Mesh.pin(edit self, a: PointId, b: PointId) fails Refusal {
 
   @partners.get_or_insert(a, []).push(b)
   @partners.get_or_insert(b, []).push(a)
-  @lay(Pin.between(a, b))
+  @lay(a, b)
 }
 
 // Returns whether the two points were pinned.
@@ -177,7 +177,7 @@ pub fn Mesh.unpin(edit self, a: PointId, b: PointId) -> Bool {
     if @partners[id].is_empty() { @partners.swap_remove(id) }
   }
 
-  @lift(Pin.between(a, b))
+  @lift(a, b)
   true
 }
 
@@ -291,16 +291,17 @@ fn Mesh.obstacle(self, anchor: PointId, goal: Point, other: PointId) -> Pin? {
   none
 }
 
-// Has a pin hold the edges between its ends.
-fn Mesh.lay(edit self, pin: Pin) {
+// Has a pin hold the edges between its ends. This and `lift` look at every edge of `from`, so to
+// handle all of a point's pins, start from their other ends.
+fn Mesh.lay(edit self, from: PointId, to: PointId) {
   if @constrained is none { @constrained = @plain }
   edit constrained = @constrained else panic("it has just been made")
-  constrained.pin(@entries[pin.from].vertex, @entries[pin.to].vertex, [pin])
+  constrained.pin(@entries[from].vertex, @entries[to].vertex, [Pin.between(from, to)])
 }
 
-fn Mesh.lift(edit self, pin: Pin) {
+fn Mesh.lift(edit self, from: PointId, to: PointId) {
   edit constrained = @constrained else panic("the pin has been laid")
-  constrained.unpin(@entries[pin.from].vertex, @entries[pin.to].vertex, pin)
+  constrained.unpin(@entries[from].vertex, @entries[to].vertex, Pin.between(from, to))
 }
 
 // Puts a point at the vertex for a position, which is added if there's none.
