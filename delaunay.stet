@@ -73,6 +73,7 @@ pub type Mesh<T: Owned> {
   // so that a mesh which never has one pays for just one triangulation.
   constrained: Triangulation?,
 }
+  claim every id, _ in @entries { id < @next_id }
 
 pub fn Mesh.new() -> Mesh<T> {
   Mesh {
@@ -104,6 +105,10 @@ pub fn Mesh.points_at(self, position: Point) -> List<PointId> {
 // Adds a point. If there's already one at that position, they share a vertex. If it's on a pin, the
 // pin then runs through it.
 pub fn Mesh.insert(edit self, position: Point, take value: T) -> PointId {
+  claim @position(result) == position and identical(@value(result), some(old value))
+  claim @keeps_other_points(old self, result)
+  claim (old self).position(result) is none
+
   id = @next_id
   @next_id += 1
   vertex = @occupy(position, id)
@@ -114,6 +119,8 @@ pub fn Mesh.insert(edit self, position: Point, take value: T) -> PointId {
 // Adds many points, and returns their ids in the same order. The result is the same as from
 // `insert`, but it's quicker, and far quicker for the rows of a grid.
 pub fn Mesh.insert_all(edit self, take points: List<(Point, T)>) -> List<PointId> {
+  claim every id, entry in old @entries { identical(@entries.get(id), some(entry)) }
+
   ids = List.filled_by(points.size, i => @next_id + PointId(i))
   @next_id += PointId(points.size)
 
@@ -121,6 +128,8 @@ pub fn Mesh.insert_all(edit self, take points: List<(Point, T)>) -> List<PointId
   var vertices = List.filled(points.size, Vertex(0))
   for i in sites.insertion_order(positions) { vertices[i] = @occupy(positions[i], ids[i]) }
   for i, (position, value) in take points {
+    invariant every id, entry in old @entries { identical(@entries.get(id), some(entry)) }
+
     @entries[ids[i]] = Entry { position, vertex: vertices[i], value }
   }
 
@@ -129,6 +138,10 @@ pub fn Mesh.insert_all(edit self, take points: List<(Point, T)>) -> List<PointId
 
 // Removes a point and its pins. Returns its value, or none if it isn't in the mesh.
 pub fn Mesh.remove(edit self, id: PointId) -> T? {
+  claim @position(id) is none and @keeps_other_points(old self, id)
+  claim (result is none) == ((old self).position(id) is none)
+  claim if result is some(value) { identical(some(value), (old self).value(id)) }
+
   for partner in @pinned_to(id) { _ = @unpin(partner, id) }
   entry = try @entries.swap_remove(id)
   @vacate(entry.vertex, id)
@@ -138,6 +151,10 @@ pub fn Mesh.remove(edit self, id: PointId) -> T? {
 // Moves a point along with its pins, and leaves any repeats of it where they are. Only the place
 // where it ends up matters, and not what lies on the way.
 pub fn Mesh.move(edit self, id: PointId, to: Point) fails Refusal {
+  claim if fails { identical(self, old self) } else { @position(id) == to }
+  claim identical(@value(id), (old self).value(id)) and @keeps_other_points(old self, id)
+  claim identical(@partners, old @partners)
+
   from = @position(id) else fail :unknown_point(id)
   if from == to { return }
 
@@ -158,6 +175,9 @@ pub fn Mesh.move(edit self, id: PointId, to: Point) fails Refusal {
 // Keeps the segment between two points in the mesh, as one edge or, if other points are on it, as
 // several. Pins may touch and overlap, but not cross. Pinning two points again changes nothing.
 pub fn Mesh.pin(edit self, a: PointId, b: PointId) fails Refusal {
+  claim if fails { identical(self, old self) } else { @has_pin(a, b) }
+  claim identical(@entries, old @entries) and identical(@plain, old @plain)
+
   if not @entries.has(a) { fail :unknown_point(a) }
   goal = @position(b) else fail :unknown_point(b)
   if a == b { fail :pinned_to_itself(a) }
@@ -171,6 +191,9 @@ pub fn Mesh.pin(edit self, a: PointId, b: PointId) fails Refusal {
 
 // Returns whether the two points were pinned.
 pub fn Mesh.unpin(edit self, a: PointId, b: PointId) -> Bool {
+  claim result == (old self).has_pin(a, b) and not @has_pin(a, b)
+  claim identical(@entries, old @entries) and identical(@plain, old @plain)
+
   if not @has_pin(a, b) { return false }
   for (id, partner) in [(a, b), (b, a)] {
     @partners[id].retain(other => other != partner)
@@ -281,6 +304,15 @@ fn Mesh.shown(self) -> read Triangulation {
 // A pin that would be crossed by one from `anchor` to the point `other`, if that were at `goal`.
 // Its own pins don't count, since they'd end there too.
 fn Mesh.obstacle(self, anchor: PointId, goal: Point, other: PointId) -> Pin? {
+  claim if result is some(pin) {
+    segments_cross(
+      @entries[anchor].position,
+      goal,
+      @entries[pin.from].position,
+      @entries[pin.to].position,
+    )
+  }
+
   start = @entries[anchor].position
   for pin in @shown().pins_met(@entries[anchor].vertex, goal) {
     if pin.from == other or pin.to == other { continue }
@@ -326,4 +358,12 @@ fn Mesh.vacate(edit self, vertex: Vertex, id: PointId) {
   @sites.close(@plain.graph.position(vertex))
   @plain.remove(vertex)
   if edit @constrained is some(constrained) { constrained.remove(vertex) }
+}
+
+// Whether every point but one has the position and the value that it had before.
+spec fn Mesh.keeps_other_points(self, before: Mesh<T>, changed: PointId) -> Bool {
+  every id: PointId {
+    id == changed
+      or (@position(id) == before.position(id) and identical(@value(id), before.value(id)))
+  }
 }

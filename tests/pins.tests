@@ -1,4 +1,4 @@
-import delaunay { Edge, Mesh, Pin, Point }
+import delaunay { Edge, Mesh, Pin, Point, Refusal }
 import ./layouts { mesh_of }
 import ./rules { at, expect_sound }
 
@@ -103,4 +103,11 @@ test "an edit that needs too many flips rebuilds the mesh, and keeps the other p
   expect mesh.unpin(ids[2], ids[3]) and mesh.unpin(ids[4], ids[20])
   _ = mesh.insert(at(9, 9), 0)
   expect_sound(mesh, positions + [at(9, 9)])
+}
+
+test "a refusal says what's wrong" {
+  expect "{Refusal.unknown_point(4)}" == "point 4 isn't in the mesh"
+  expect "{Refusal.pinned_to_itself(4)}" == "point 4 can't be pinned to itself"
+  expect "{Refusal.would_cross(Pin { from: 1, to: 2 })}"
+    == "that would cross the pin between points 1 and 2"
 }
