@@ -13,8 +13,7 @@ fn at(x: Int, y: Int) -> Point { Point.of(x, y) else panic("the plot is small") 
 // The ground falls away from the ridge, from a height of 100 to 0.
 fn true_height(position: Point) -> F64 {
   (x, y) = (F64(position.x), F64(position.y))
-  crest =
-    60.0 + 0.75 * x + 25.0 * ((x - 205.0) / 45.0).tanh() * (-((x - 205.0) / 110.0).powi(2)).exp()
+  crest = 210.0 + 0.45 * (x - 205.0) + 50.0 * ((x - 205.0) / 45.0).tanh()
   100.0 * (-((y - crest) / 110.0).powi(2)).exp()
 }
 
