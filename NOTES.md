@@ -20,3 +20,17 @@
 6. A point's cell is the area nearest to it, and interpolation weighs the natural neighbours by
    area. Pins change neither.
 7. Rounding never decides which side of a line or a circle a point is on.
+
+## Other rules
+- A mesh never reuses an id. With an id that it doesn't have, `move` and `pin` are refused, and the
+  other calls find nothing.
+- A point can't be pinned to itself. Two repeats can be pinned, and the pin holds no edge until one
+  of them moves.
+- Pinning two points twice makes one pin. An edge that several pins overlap stays pinned until the
+  last of them goes.
+- A move is judged by where the point ends up, so it may jump over a pin.
+- Cells that only touch at a corner aren't neighbours, so a cell has no sides of zero length. Cells
+  that share a corner round it alike.
+- Of points that are equally near, `nearest` gives the least position, and then the oldest point.
+- On the hull's boundary, or along a chain, interpolation is linear between an edge's ends. Outside
+  the hull it gives nothing.
