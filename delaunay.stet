@@ -128,8 +128,6 @@ pub fn Mesh.insert_all(edit self, take points: List<(Point, T)>) -> List<PointId
   var vertices = List.filled(points.size, Vertex(0))
   for i in sites.insertion_order(positions) { vertices[i] = @occupy(positions[i], ids[i]) }
   for i, (position, value) in take points {
-    invariant every id, entry in old @entries { identical(@entries.get(id), some(entry)) }
-
     @entries[ids[i]] = Entry { position, vertex: vertices[i], value }
   }
 

@@ -95,18 +95,6 @@ pub proof fn a_corner_is_equidistant(site: Point, first: Point, second: Point) {
   spec corner = bisector(site, first).meet(bisector(site, second))
   claim scaled_gap(corner, site) == scaled_gap(corner, first)
   claim scaled_gap(corner, site) == scaled_gap(corner, second)
-
-  on_the_bisector(corner, site, first)
-  on_the_bisector(corner, site, second)
-}
-
-proof fn on_the_bisector(corner: Meeting, site: Point, neighbour: Point) {
-  require is_on(corner, bisector(site, neighbour))
-  claim scaled_gap(corner, site) == scaled_gap(corner, neighbour)
-
-  spec border = bisector(site, neighbour)
-  prove scaled_gap(corner, site) - scaled_gap(corner, neighbour)
-    == 4 * corner.w * (border.dx * corner.x + border.dy * corner.y - border.limit * corner.w)
 }
 
 spec fn is_on(corner: Meeting, border: Border) -> Bool {

@@ -98,7 +98,6 @@ pub proof fn a_flip_never_folds(a: Point, b: Point, left: Point, right: Point) {
   claim shoelace(right, left, a) > 0 and shoelace(left, right, b) > 0
 
   convex_at(a, b, left, right)
-  prove lifted_determinant(b, a, right, left) == lifted_determinant(a, b, left, right)
   convex_at(b, a, right, left)
 }
 
@@ -116,21 +115,11 @@ proof fn convex_at(a: Point, b: Point, left: Point, right: Point) {
   apart(a, b)
   apart(a, left)
   apart(a, right)
-
-  signs(gap(a, b), shoelace(right, left, a))
-  signs(gap(a, left), shoelace(b, a, right))
-  signs(gap(a, right), shoelace(a, b, left))
 }
 
 proof fn apart(a: Point, b: Point) {
   require a != b
   claim gap(a, b) > 0
-}
-
-proof fn signs(size: Int, factor: Int) {
-  require size >= 0
-  claim (size * factor > 0) == (size > 0 and factor > 0)
-  claim (size * factor < 0) == (size > 0 and factor < 0)
 }
 
 spec fn gap(a: Point, b: Point) -> Int { (a.x - b.x) * (a.x - b.x) + (a.y - b.y) * (a.y - b.y) }
@@ -168,7 +157,6 @@ pub proof fn no_crossing_is_missed(a: Point, b: Point, c: Point, d: Point, s: In
 
   balances(a, b, c, d, s, t, n)
   balances(c, d, a, b, t, s, n)
-  prove shoelace(a, b, c) - shoelace(a, b, d) == shoelace(c, d, b) - shoelace(c, d, a)
 }
 
 // The common point is on the line ab, so c's and d's distances from that line cancel there.
@@ -178,7 +166,4 @@ proof fn balances(a: Point, b: Point, c: Point, d: Point, s: Int, t: Int, n: Int
   claim (shoelace(a, b, c) < 0) == (shoelace(a, b, d) > 0)
 
   prove (n - t) * shoelace(a, b, c) + t * shoelace(a, b, d) == 0
-
-  signs(n - t, shoelace(a, b, c))
-  signs(t, shoelace(a, b, d))
 }
