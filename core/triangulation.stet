@@ -20,9 +20,15 @@ pub type Triangulation {
   // The pins along each pinned edge. A pin that passes through vertices holds several edges, and
   // pins that overlap share some.
   holders: Map<Edge, List<Pin>>,
+
+  // How many flips an edit may take for each edge before it rebuilds instead. Tests lower this, so
+  // that small meshes are rebuilt too.
+  patience: Size,
 }
 
-pub fn Triangulation.new() -> Triangulation { Triangulation { graph: Graph.new(), holders: Map() } }
+pub fn Triangulation.new(patience: Size = flips_per_rebuilt_edge) -> Triangulation {
+  Triangulation { graph: Graph.new(), holders: Map(), patience }
+}
 
 pub fn Triangulation.is_pinned(self, edge: Edge) -> Bool { @holders.has(edge.undirected()) }
 
@@ -273,7 +279,7 @@ fn Triangulation.restore(edit self, take suspects: List<Edge>, max_flips: Int?) 
 // Changing k edges can take k² flips, as when a pin between two long rows is released. There's only
 // one right result, so it's safe to give up on those and start again.
 fn Triangulation.restore_or_rebuild(edit self, take suspects: List<Edge>) {
-  if @restore(suspects, max_flips: flips_per_rebuilt_edge * @graph.capacity()) { return }
+  if @restore(suspects, max_flips: @patience * @graph.capacity()) { return }
 
   vertices = @graph.joined_vertices()
   positions = vertices.map(vertex => @graph.position(vertex))

@@ -111,8 +111,9 @@ fn Model.build(self, edit rng: Rng) -> Mesh<Int> {
   mesh
 }
 
-test "any edits keep the rules, and their order leaves no trace" (layout: Layout, seed: u32) {
-  var rng = random.new(seed), pair = Pair { mesh: Mesh.new() }
+// Puts an empty mesh through a run of random edits.
+pub fn expect_edits_agree(take empty: Mesh<Int>, layout: Layout, seed: u32) {
+  var rng = random.new(seed), pair = Pair { mesh: empty }
   size = 2 + rng.below(25)
   for position in layout.picks(rng.below(size), edit rng) { pair.insert(position, 0) }
   for _ in 0..100 {
@@ -122,6 +123,10 @@ test "any edits keep the rules, and their order leaves no trace" (layout: Layout
 
   rebuilt = pair.model.build(edit rng)
   expect rebuilt.triangles() == pair.mesh.triangles() and rebuilt.edges() == pair.mesh.edges()
+}
+
+test "any edits keep the rules, and their order leaves no trace" (layout: Layout, seed: u32) {
+  expect_edits_agree(Mesh.new(), layout, seed)
 }
 
 test "long pins through a crowd keep the rules" (layout: Layout, seed: u32) {
