@@ -11,10 +11,16 @@ fn check(is_true: Bool, what: Str) {
   if not is_true { panic("it isn't true that {what}") }
 }
 
-fn timed(what: Str, work: fn()) {
+// A job fails if it takes longer than this for each point. The slowest needs about 15 µs, which
+// leaves room for a slow or busy machine, while the valley needs 500 µs without its rebuild.
+const limit_per_point = 200us
+
+fn timed(what: Str, count: Int, work: fn()) {
   start = Clock.monotonic()
   work()
-  Console.print("{what.pad_end(52)}{(Clock.monotonic() - start).ms()} ms")
+  taken = Clock.monotonic() - start
+  Console.print("{what.pad_end(52)}{taken.ms()} ms")
+  check(taken <= limit_per_point * count, "\"{what}\" takes at most {limit_per_point} a point")
 }
 
 fn anywhere(edit rng: Rng) -> Point {
@@ -34,17 +40,17 @@ fn scattered(count: Int) {
   var rng = random.new(1), mesh = Mesh<F64>.new()
   corners = [at(-far, -far), at(far, -far), at(far, far), at(-far, far)]
   points = (corners + List.filled_by(count - 4, _ => anywhere(edit rng))).map(p => (p, F64(p.x)))
-  timed("scattered: insert each", () => {
+  timed("scattered: insert each", count, () => {
     for (position, value) in points { _ = mesh.insert(position, value) }
   })
 
   var batched = Mesh<F64>.new()
-  timed("scattered: insert all at once", () => { _ = batched.insert_all(points) })
-  timed("scattered: list the triangles", () => {
+  timed("scattered: insert all at once", count, () => { _ = batched.insert_all(points) })
+  timed("scattered: list the triangles", count, () => {
     check(twice_covered(mesh) == 8 * far * far, "the triangles cover the square")
   })
 
-  timed("scattered: interpolate as many times", () => {
+  timed("scattered: interpolate as many times", count, () => {
     for _ in 0..count {
       goal = anywhere(edit rng)
       x = mesh.interpolate(goal, shares => shares.sum(share => share.weight * share.value))
@@ -53,27 +59,27 @@ fn scattered(count: Int) {
   })
 
   ids = mesh.ids()
-  timed("scattered: find each as the nearest", () => {
+  timed("scattered: find each as the nearest", count, () => {
     for id in ids {
       check(mesh.nearest(points[Int(id)].0) == id, "a point is nearest to itself")
     }
   })
 
-  timed("scattered: measure each cell", () => {
+  timed("scattered: measure each cell", count, () => {
     total =
       ids.sum(id => (mesh.cell(id) else panic("no cell")).within(corners[0], corners[2]).area())
     check((total / F64(4 * far * far) - 1.0).abs() < 1e-9, "the cells cover the square")
   })
 
-  timed("scattered: pin a diagonal", () => mesh.pin(ids[0], ids[2]) catch e { panic("{e}") })
-  timed("scattered: move each, with the pin", () => {
+  timed("scattered: pin a diagonal", count, () => mesh.pin(ids[0], ids[2]) catch e { panic("{e}") })
+  timed("scattered: move each, with the pin", count, () => {
     for id in ids[4..] {
       mesh.move(id, anywhere(edit rng)) catch e { panic("{e}") }
     }
   })
 
   check(twice_covered(mesh) == 8 * far * far, "the triangles still cover the square")
-  timed("scattered: remove each", () => remove_all(edit mesh))
+  timed("scattered: remove each", count, () => remove_all(edit mesh))
 }
 
 fn remove_all(edit mesh: Mesh<F64>) {
@@ -85,12 +91,12 @@ fn remove_all(edit mesh: Mesh<F64>) {
 fn grid(count: Int) {
   side = count.isqrt()
   var mesh = Mesh<F64>.new()
-  timed("grid: insert all at once", () => {
+  timed("grid: insert all at once", count, () => {
     _ = mesh.insert_all(List.filled_by(side * side, i => (at(i % side, i / side), 0.0)))
   })
 
   ids = mesh.ids()
-  timed("grid: pin a long ridge across each band of rows", () => {
+  timed("grid: pin a long ridge across each band of rows", count, () => {
     for row in 0..side - 7 by 7 {
       mesh.pin(ids[row * side], ids[(row + 8) * side - 1]) catch e { panic("{e}") }
     }
@@ -102,11 +108,11 @@ fn grid(count: Int) {
 // One point beside a long chain is joined to all of it.
 fn chain(count: Int) {
   var mesh = Mesh<F64>.new()
-  timed("chain: insert all at once", () => {
+  timed("chain: insert all at once", count, () => {
     _ = mesh.insert_all(List.filled_by(count, i => (at(3 * i, -2 * i), 0.0)))
   })
 
-  timed("chain: add and remove a point beside it", () => {
+  timed("chain: add and remove a point beside it", count, () => {
     apex = mesh.insert(at(5, 5), 0.0)
     check(mesh.triangles().size == count - 1, "each link has a triangle")
     _ = mesh.remove(apex)
@@ -118,10 +124,13 @@ fn chain(count: Int) {
 // A pin between two rows cuts every edge that joins them.
 fn valley(count: Int) {
   var mesh = Mesh<F64>.new()
-  _ = mesh.insert_all(List.filled_by(count, i => (at(i / 2, i % 2 * 1000), 0.0)))
+  timed("valley: insert all at once", count, () => {
+    _ = mesh.insert_all(List.filled_by(count, i => (at(i / 2, i % 2 * 1000), 0.0)))
+  })
+
   (west, east) = (mesh.insert(at(-1, 500), 0.0), mesh.insert(at(count / 2 + 1, 501), 0.0))
   before = mesh.edges()
-  timed("valley: pin and unpin its floor", () => {
+  timed("valley: pin and unpin its floor", count, () => {
     mesh.pin(west, east) catch e { panic("{e}") }
     _ = mesh.unpin(west, east)
   })
@@ -133,7 +142,7 @@ fn valley(count: Int) {
 fn wheel(count: Int) {
   radius = F64(max_coordinate)
   var mesh = Mesh<F64>.new()
-  timed("wheel: insert the rim", () => {
+  timed("wheel: insert the rim", count, () => {
     _ = mesh.insert_all(List.filled_by(count, i => {
       angle = tau * F64(i) / F64(count)
       (at(whole(radius * angle.cos()), whole(radius * angle.sin())), 0.0)
@@ -141,7 +150,7 @@ fn wheel(count: Int) {
   })
 
   before = mesh.edges()
-  timed("wheel: add, measure and remove the hub", () => {
+  timed("wheel: add, measure and remove the hub", count, () => {
     hub = mesh.insert(at(0, 0), 0.0)
     cell = mesh.cell(hub) else panic("no cell")
     part = cell.within(at(-max_coordinate, -max_coordinate), at(max_coordinate, max_coordinate))

@@ -1,0 +1,53 @@
+fn at(x: Int, y: Int) -> Point { Point.of(x, y) else panic("a test's points are in range") }
+
+// Each position's vertex is its index.
+fn triangulate(positions: [Point]) -> Triangulation {
+  var mesh = Triangulation.new(), previous: Vertex? = none
+  for i, position in positions {
+    mesh.insert(Vertex(u32(i)), position, previous)
+    previous = Vertex(u32(i))
+  }
+
+  mesh
+}
+
+// A removal leaves memory for edges unused, and only a rebuild gives that back.
+fn Triangulation.has_spare_edges(self) -> Bool {
+  2 * @graph.capacity() > @graph.joined_vertices().sum(vertex => @graph.spokes(vertex).size)
+}
+
+// Whether it takes a rebuild to release a pin that runs between two rows.
+fn is_rebuilt_by_unpinning(row_size: Int) -> Bool {
+  rows = List.filled_by(2 * row_size, i => at(i / 2 * 10, i % 2 * 200))
+  var mesh = triangulate([at(-10, 100), at(10 * row_size, 101), at(7, 7)] + rows[..])
+  mesh.remove(2)
+  pin = Pin.between(0, 1)
+  mesh.pin(0, 1, [pin])
+  expect mesh.has_spare_edges()
+  mesh.unpin(0, 1, pin)
+  not mesh.has_spare_edges()
+}
+
+test "an unpinning rebuilds the mesh only if its flips would take longer" {
+  expect not is_rebuilt_by_unpinning(50)
+  expect is_rebuilt_by_unpinning(1000)
+}
+
+fn whole(x: F64) -> Int { x.to_int() else panic("it's finite") }
+
+// The same, for removing the hub of an ellipse.
+fn is_rebuilt_by_removal(rim_size: Int) -> Bool {
+  rim = List.filled_by(rim_size, i => {
+    angle = 6.28 * F64(i) / F64(rim_size)
+    at(whole(1e9 * angle.cos()), whole(8e8 * angle.sin()))
+  })
+
+  var mesh = triangulate(rim + [at(0, 0)])
+  mesh.remove(Vertex(u32(rim_size)))
+  not mesh.has_spare_edges()
+}
+
+test "a removal rebuilds the mesh only if its flips would take longer" {
+  expect not is_rebuilt_by_removal(50)
+  expect is_rebuilt_by_removal(1000)
+}
