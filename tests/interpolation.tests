@@ -2,7 +2,8 @@ import delaunay { Mesh, Point, Share }
 import random
 import ./areas { area, rectangle, site_share }
 import ./layouts { Layout, add_pins, mesh_of }
-import ./rules { at, distinct_sorted, hull_edges, turn }
+import ./rules { at, distinct_sorted, is_in_hull }
+import ./shares { expect_weights }
 
 // Each point's value is its index.
 fn weights_by_index(mesh: Mesh<Int>, position: Point) -> List<(Int, F64)>? {
@@ -56,10 +57,11 @@ test "a weight is the area that a new cell would take" (seed: u32) {
   }
 }
 
-fn is_in_hull(sites: [Point], goal: Point) -> Bool {
-  hull_edges(sites).all(((a, b)) => turn(a, b, goal) >= 0)
-    and sites.any(site => site <= goal)
-    and sites.any(site => site >= goal)
+test "a weight is accurate, however thin the triangles" (layout: Layout, seed: u32) {
+  var rng = random.new(seed)
+  positions = layout.picks(1 + rng.below(20), edit rng)
+  mesh = mesh_of(positions)
+  for goal in layout.picks(5, edit rng) { expect_weights(mesh, positions, goal) }
 }
 
 test "weights balance on the position, however thin the triangles" (layout: Layout, seed: u32) {

@@ -4,7 +4,9 @@
 import delaunay { Mesh, Point, PointId, Refusal }
 import random { Rng }
 import ./layouts { Layout }
+import ./neighbours { expect_cells, expect_nearest }
 import ./rules { cross, expect_sound }
+import ./shares { expect_weights }
 
 data Mark { id: PointId, position: Point, value: Int }
 
@@ -97,6 +99,15 @@ fn Pair.expect_agreement(self) {
   expect_sound(@mesh, marks.map(mark => mark.position), @model.segments())
 }
 
+// These are read from the triangulation that has no pins, which `expect_sound` can't see once
+// there has been one.
+fn Pair.expect_neighbours(self, goal: Point) {
+  positions = @model.marks.map(mark => mark.position)
+  expect_cells(@mesh, positions)
+  expect_nearest(@mesh, positions, goal)
+  expect_weights(@mesh, positions, goal)
+}
+
 // A new mesh of the same points in a random order, with each pin added as soon as it can be.
 fn Model.build(self, edit rng: Rng) -> Mesh<Int> {
   var mesh = Mesh<Int>.new(), marks = copy @marks, ids = Map<PointId, PointId>()
@@ -119,6 +130,7 @@ pub fn expect_edits_agree(take empty: Mesh<Int>, layout: Layout, seed: u32) {
   for _ in 0..100 {
     pair.edit_at_random(layout, size, edit rng)
     pair.expect_agreement()
+    pair.expect_neighbours(layout.pick(edit rng))
   }
 
   rebuilt = pair.model.build(edit rng)

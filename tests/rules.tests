@@ -32,6 +32,12 @@ pub fn hull_edges(positions: [Point]) -> List<(Point, Point)> {
   half_hull(sorted) + half_hull(sorted.reversed())
 }
 
+pub fn is_in_hull(sites: [Point], goal: Point) -> Bool {
+  hull_edges(sites).all(((a, b)) => turn(a, b, goal) >= 0)
+    and sites.any(site => site <= goal)
+    and sites.any(site => site >= goal)
+}
+
 fn half_hull(points: [Point]) -> List<(Point, Point)> {
   var kept = List<Point>()
   for point in points {
