@@ -5,7 +5,7 @@ import delaunay { Mesh, Point, PointId, Refusal }
 import random { Rng }
 import ./layouts { Layout }
 import ./neighbours { expect_cells, expect_nearest }
-import ./rules { cross, expect_sound }
+import ./rules { at, cross, expect_sound }
 import ./shares { expect_weights }
 
 data Mark { id: PointId, position: Point, value: Int }
@@ -16,6 +16,8 @@ type Model { marks: List<Mark> = [], pins: List<(PointId, PointId)> = [] }
 fn Model.position(self, id: PointId) -> Point {
   (@marks.first_where(mark => mark.id == id) else panic("a pin's points exist")).position
 }
+
+fn Model.has_pin(self, a: PointId, b: PointId) -> Bool { @pins.has((min(a, b), max(a, b))) }
 
 fn Model.segments(self) -> List<(Point, Point)> {
   @pins.map(((from, to)) => (@position(from), @position(to)))
@@ -36,6 +38,11 @@ fn Pair.insert(edit self, position: Point, value: Int) {
   @model.marks.push(Mark { id, position, value })
 }
 
+fn Pair.insert_all(edit self, points: [(Point, Int)]) {
+  ids = @mesh.insert_all(points)
+  for i, (position, value) in points { @model.marks.push(Mark { id: ids[i], position, value }) }
+}
+
 fn Pair.remove(edit self, index: Int) {
   mark = @model.marks.remove(index)
   @model.pins.retain(((from, to)) => from != mark.id and to != mark.id)
@@ -49,7 +56,11 @@ fn Pair.move(edit self, index: Int, to: Point) {
 }
 
 fn Pair.pin(edit self, a: PointId, b: PointId) {
-  if a == b { return }
+  if a == b {
+    expect @mesh.pin(a, b) fails :pinned_to_itself(_)
+    return
+  }
+
   var wanted = copy @model
   wanted.pins.push_unique((min(a, b), max(a, b)))
   @attempt(wanted, (edit mesh) => mesh.pin(a, b))
@@ -81,8 +92,9 @@ fn Pair.edit_at_random(edit self, layout: Layout, size: Int, edit rng: Rng) {
     0..=1 => @move(index, layout.pick(edit rng))
     2..=4 => @pin(@model.marks[index].id, @model.marks[rng.below(count)].id)
     5 if not @model.pins.is_empty() => @unpin(rng.below(@model.pins.size))
-    _ if rng.below(2 * size) >= count => @insert(layout.pick(edit rng), rng.below(1000))
-    else => @remove(index)
+    _ if rng.below(2 * size) < count => @remove(index)
+    6 => @insert_all(layout.picks(rng.below(4), edit rng).map(place => (place, rng.below(1000))))
+    else => @insert(layout.pick(edit rng), rng.below(1000))
   }
 }
 
@@ -93,6 +105,9 @@ fn Pair.expect_agreement(self) {
     expect @mesh.position(mark.id) == mark.position and @mesh.value(mark.id) == mark.value
     repeats = marks.filter(other => other.position == mark.position)
     expect @mesh.points_at(mark.position) == repeats.map(other => other.id)
+    partners = marks.map(other => other.id).filter(other => @model.has_pin(mark.id, other))
+    expect @mesh.pinned_to(mark.id) == partners
+    expect marks.all(other => @mesh.has_pin(mark.id, other.id) == partners.has(other.id))
   }
 
   expect @mesh.pins().map(pin => (pin.from, pin.to)) == @model.pins.sorted()
@@ -147,5 +162,42 @@ test "long pins through a crowd keep the rules" (layout: Layout, seed: u32) {
   for _ in 0..12 {
     pair.edit_at_random(layout, 150, edit rng)
     pair.expect_agreement()
+  }
+}
+
+// Each of these is made on a copy of the pair, and so starts from the same mesh.
+fn Pair.try_every_edit(self, places: [Point]) {
+  for place in places { @try_edit((edit pair) => pair.insert(place, 0)) }
+  for index in 0..@model.pins.size { @try_edit((edit pair) => pair.unpin(index)) }
+  for index, mark in @model.marks {
+    @try_edit((edit pair) => pair.remove(index))
+    for place in places { @try_edit((edit pair) => pair.move(index, place)) }
+    for other in @model.marks { @try_edit((edit pair) => pair.pin(mark.id, other.id)) }
+  }
+}
+
+fn Pair.try_edit(self, change: fn(edit Pair)) {
+  var pair = copy self
+  change(edit pair)
+  pair.expect_agreement()
+  var rng = random.new(1)
+  expect pair.model.build(edit rng).edges() == pair.mesh.edges()
+}
+
+test "every edit of every small mesh keeps the rules" {
+  places = List.filled_by(9, i => at(i % 3, i / 3))
+  chosen = each(0..1 << places.size)
+  var pair = Pair { mesh: Mesh.new() }
+  for i, place in places {
+    if (chosen >> i) & 1 == 1 { pair.insert(place, i) }
+  }
+
+  pair.try_every_edit(places)
+  for i, from in pair.model.marks {
+    for to in pair.model.marks[..i] {
+      var pinned = copy pair
+      pinned.pin(from.id, to.id)
+      pinned.try_every_edit(places)
+    }
   }
 }
