@@ -74,6 +74,14 @@ pub type Mesh<T: Owned> {
   constrained: Triangulation?,
 }
   claim every id, _ in @entries { id < @next_id }
+  // A pin joins two of the mesh's points, and both of them list it.
+  claim every a: PointId {
+    every b: PointId {
+      if lists(@partners, a, b) { a != b and lists(@partners, b, a) and @entries.has(a) }
+    }
+  }
+  // An id that has been given out is never given out again.
+  claim every pub method except [value] { @next_id >= old @next_id }
 
 pub fn Mesh.new() -> Mesh<T> {
   Mesh {
@@ -107,7 +115,8 @@ pub fn Mesh.points_at(self, position: Point) -> List<PointId> {
 pub fn Mesh.insert(edit self, position: Point, take value: T) -> PointId {
   claim @position(result) == position and identical(@value(result), some(old value))
   claim @keeps_other_points(old self, result)
-  claim (old self).position(result) is none
+  claim (old self).position(result) is none and old @next_id <= result < @next_id
+  claim identical(@partners, old @partners)
 
   id = @next_id
   @next_id += 1
@@ -119,7 +128,15 @@ pub fn Mesh.insert(edit self, position: Point, take value: T) -> PointId {
 // Adds many points, and returns their ids in the same order. The result is the same as from
 // `insert`, but it's quicker, and far quicker for the rows of a grid.
 pub fn Mesh.insert_all(edit self, take points: List<(Point, T)>) -> List<PointId> {
+  claim result.size == old points.size
+  claim every i, (position, value) in old points {
+    @position(result[i]) == position and identical(@value(result[i]), some(value))
+  }
+
+  claim every i, id in result { id == old @next_id + PointId(i) and id < @next_id }
   claim every id, entry in old @entries { identical(@entries.get(id), some(entry)) }
+  claim every id, _ in @entries { (old @entries).has(id) or result.has(id) }
+  claim identical(@partners, old @partners)
 
   ids = List.filled_by(points.size, i => @next_id + PointId(i))
   @next_id += PointId(points.size)
@@ -139,8 +156,27 @@ pub fn Mesh.remove(edit self, id: PointId) -> T? {
   claim @position(id) is none and @keeps_other_points(old self, id)
   claim (result is none) == ((old self).position(id) is none)
   claim if result is some(value) { identical(some(value), (old self).value(id)) }
+  claim every a: PointId {
+    every b: PointId {
+      @has_pin(a, b) == ((old self).has_pin(a, b) and a != id and b != id)
+    }
+  }
 
-  for partner in @pinned_to(id) { _ = @unpin(partner, id) }
+  partners = @pinned_to(id)
+  for done, partner in partners {
+    invariant every a: PointId {
+      every b: PointId {
+        if a != id and b != id { lists(@partners, a, b) == lists(old @partners, a, b) }
+      }
+    }
+
+    invariant every other: PointId {
+      if lists(@partners, id, other) { partners[done..].has(other) }
+    }
+
+    _ = @unpin(partner, id)
+  }
+
   entry = try @entries.swap_remove(id)
   @vacate(entry.vertex, id)
   take entry.value
@@ -174,6 +210,7 @@ pub fn Mesh.move(edit self, id: PointId, to: Point) fails Refusal {
 // several. Pins may touch and overlap, but not cross. Pinning two points again changes nothing.
 pub fn Mesh.pin(edit self, a: PointId, b: PointId) fails Refusal {
   claim if fails { identical(self, old self) } else { @has_pin(a, b) }
+  claim @keeps_other_pins(old self, a, b)
   claim identical(@entries, old @entries) and identical(@plain, old @plain)
 
   if not @entries.has(a) { fail :unknown_point(a) }
@@ -190,32 +227,60 @@ pub fn Mesh.pin(edit self, a: PointId, b: PointId) fails Refusal {
 // Returns whether the two points were pinned.
 pub fn Mesh.unpin(edit self, a: PointId, b: PointId) -> Bool {
   claim result == (old self).has_pin(a, b) and not @has_pin(a, b)
+  claim @keeps_other_pins(old self, a, b)
   claim identical(@entries, old @entries) and identical(@plain, old @plain)
 
   if not @has_pin(a, b) { return false }
-  for (id, partner) in [(a, b), (b, a)] {
-    @partners[id].retain(other => other != partner)
-    if @partners[id].is_empty() { @partners.swap_remove(id) }
-  }
-
+  forget(edit @partners, a, b)
+  forget(edit @partners, b, a)
   @lift(a, b)
   true
 }
 
+fn forget(edit partners: Map<PointId, List<PointId>>, id: PointId, partner: PointId) {
+  claim every a: PointId {
+    every b: PointId {
+      lists(partners, a, b) == (lists(old partners, a, b) and (a != id or b != partner))
+    }
+  }
+
+  partners[id].retain(other => other != partner)
+  if partners[id].is_empty() { partners.swap_remove(id) }
+}
+
 pub fn Mesh.has_pin(self, a: PointId, b: PointId) -> Bool {
+  claim result == lists(@partners, a, b)
+
   @partners.get(a) is some(partners) and partners.has(b)
 }
 
 // The points that one is pinned to, oldest first.
 pub fn Mesh.pinned_to(self, id: PointId) -> List<PointId> {
+  claim every other: PointId { result.has(other) == @has_pin(id, other) }
+
   (@partners.get(id) else return []).sorted()
 }
 
 // Every pin, in order of its ids.
 pub fn Mesh.pins(self) -> List<Pin> {
+  claim every pin: Pin { result.has(pin) == @is_listed(pin) }
+
   var pins = List<Pin>()
-  for from in @partners.keys().sorted() {
-    for to in @pinned_to(from) {
+  ends = @partners.keys().sorted()
+  for i, from in ends {
+    invariant every pin: Pin {
+      pins.has(pin) == (@is_listed(pin) and ends[..i].has(pin.from))
+    }
+
+    spec earlier = pins
+    partners = @pinned_to(from)
+    for j, to in partners {
+      invariant every pin: Pin {
+        pins.has(pin)
+          == (earlier.has(pin)
+            or (pin.from == from and from < pin.to and partners[..j].has(pin.to)))
+      }
+
       if from < to { pins.push(Pin { from, to }) }
     }
   }
@@ -364,4 +429,19 @@ spec fn Mesh.keeps_other_points(self, before: Mesh<T>, changed: PointId) -> Bool
     id == changed
       or (@position(id) == before.position(id) and identical(@value(id), before.value(id)))
   }
+}
+
+// Whether every two points but one pair are pinned just as they were before.
+spec fn Mesh.keeps_other_pins(self, before: Mesh<T>, from: PointId, to: PointId) -> Bool {
+  every a: PointId {
+    every b: PointId {
+      (a == from and b == to) or (a == to and b == from) or @has_pin(a, b) == before.has_pin(a, b)
+    }
+  }
+}
+
+spec fn Mesh.is_listed(self, pin: Pin) -> Bool { pin.from < pin.to and @has_pin(pin.from, pin.to) }
+
+spec fn lists(partners: Map<PointId, List<PointId>>, a: PointId, b: PointId) -> Bool {
+  partners.get(a) is some(others) and others.has(b)
 }
