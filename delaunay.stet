@@ -3,7 +3,7 @@
 pub module
 
 import ./core/borders
-import ./core/geometry { segments_cross }
+import ./core/geometry { crosses, segments_cross }
 import ./core/graph { Vertex }
 import ./core/sibson
 import ./core/sites { Sites }
@@ -189,6 +189,12 @@ pub fn Mesh.move(edit self, id: PointId, to: Point) fails Refusal {
   claim identical(@value(id), (old self).value(id)) and @keeps_other_points(old self, id)
   claim identical(@partners, old @partners)
 
+  // It's refused only for a reason that's true.
+  claim (fails :unknown_point(id)) == (@position(id) is none) and not fails :pinned_to_itself(_)
+  claim if fails :would_cross(pin) {
+    pin.from != id and pin.to != id and any partner in @pinned_to(id) { @blocks(pin, partner, to) }
+  }
+
   from = @position(id) else fail :unknown_point(id)
   if from == to { return }
 
@@ -212,6 +218,11 @@ pub fn Mesh.pin(edit self, a: PointId, b: PointId) fails Refusal {
   claim if fails { identical(self, old self) } else { @has_pin(a, b) }
   claim @keeps_other_pins(old self, a, b)
   claim identical(@entries, old @entries) and identical(@plain, old @plain)
+
+  // It's refused only for a reason that's true.
+  claim if fails :unknown_point(id) { (id == a or id == b) and @position(id) is none }
+  claim if fails :pinned_to_itself(id) { id == a and id == b }
+  claim if fails :would_cross(pin) { @position(b) is some(goal) and @blocks(pin, a, goal) }
 
   if not @entries.has(a) { fail :unknown_point(a) }
   goal = @position(b) else fail :unknown_point(b)
@@ -368,19 +379,16 @@ fn Mesh.shown(self) -> read Triangulation {
 // Its own pins don't count, since they'd end there too.
 fn Mesh.obstacle(self, anchor: PointId, goal: Point, other: PointId) -> Pin? {
   claim if result is some(pin) {
-    segments_cross(
-      @entries[anchor].position,
-      goal,
-      @entries[pin.from].position,
-      @entries[pin.to].position,
-    )
+    pin.from != other and pin.to != other and @blocks(pin, anchor, goal)
   }
 
   start = @entries[anchor].position
   for pin in @shown().pins_met(@entries[anchor].vertex, goal) {
     if pin.from == other or pin.to == other { continue }
     (from, to) = (@entries[pin.from].position, @entries[pin.to].position)
-    if segments_cross(start, goal, from, to) { return pin }
+    if not segments_cross(start, goal, from, to) { continue }
+    if not @has_pin(pin.from, pin.to) { panic("a pin that has gone holds no edges") }
+    return pin
   }
 
   none
@@ -438,6 +446,15 @@ spec fn Mesh.keeps_other_pins(self, before: Mesh<T>, from: PointId, to: PointId)
       (a == from and b == to) or (a == to and b == from) or @has_pin(a, b) == before.has_pin(a, b)
     }
   }
+}
+
+// Whether a pin exists, and the segment from a point to a position would cross it.
+spec fn Mesh.blocks(self, pin: Pin, anchor: PointId, goal: Point) -> Bool {
+  @has_pin(pin.from, pin.to)
+    and @position(anchor) is some(start)
+    and @position(pin.from) is some(from)
+    and @position(pin.to) is some(to)
+    and crosses(start, goal, from, to)
 }
 
 spec fn Mesh.is_listed(self, pin: Pin) -> Bool { pin.from < pin.to and @has_pin(pin.from, pin.to) }

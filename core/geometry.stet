@@ -54,6 +54,8 @@ pub fn is_between(a: Point, middle: Point, b: Point) -> Bool {
 // Whether the segments ab and cd pass through each other. Two that only touch, or that overlap
 // along one line, don't.
 pub fn segments_cross(a: Point, b: Point, c: Point, d: Point) -> Bool {
+  claim result == crosses(a, b, c, d)
+
   straddles(a, b, c, d) and straddles(c, d, a, b)
 }
 
@@ -91,6 +93,25 @@ spec fn lifted_determinant(a: Point, b: Point, c: Point, d: Point) -> Int {
 }
 
 spec fn lift(point: Point) -> Int { point.x * point.x + point.y * point.y }
+
+// Each segment has the other's ends strictly on opposite sides of it.
+pub spec fn crosses(a: Point, b: Point, c: Point, d: Point) -> Bool {
+  opaque
+
+  separates(a, b, c, d) and separates(c, d, a, b)
+}
+
+spec fn separates(a: Point, b: Point, c: Point, d: Point) -> Bool {
+  (shoelace(a, b, c) > 0 and shoelace(a, b, d) < 0)
+    or (shoelace(a, b, c) < 0 and shoelace(a, b, d) > 0)
+}
+
+// It doesn't matter which segment or which end comes first, and two that share an end don't cross.
+pub proof fn crossing_is_symmetric(a: Point, b: Point, c: Point, d: Point) {
+  about crosses(a, b, c, d)
+  claim crosses(a, b, c, d) == crosses(c, d, a, b) and crosses(a, b, c, d) == crosses(b, a, c, d)
+  claim if crosses(a, b, c, d) { a != b and a != c }
+}
 
 // A flip leaves two counterclockwise triangles, so it never folds the mesh over.
 pub proof fn a_flip_never_folds(a: Point, b: Point, left: Point, right: Point) {
