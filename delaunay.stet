@@ -80,6 +80,10 @@ pub type Mesh<T: Owned> {
       if lists(@partners, a, b) { a != b and lists(@partners, b, a) and @entries.has(a) }
     }
   }
+  // No edit makes pins cross, as long as walks find them. That they do is only tested.
+  claim every pub method except [value] {
+    if (old self).pins_are_apart() and (old self).walks_find_pins() { @pins_are_apart() }
+  }
   // An id that has been given out is never given out again.
   claim every pub method except [value] { @next_id >= old @next_id }
 
@@ -203,6 +207,10 @@ pub fn Mesh.move(edit self, id: PointId, to: Point) fails Refusal {
     if @obstacle(partner, to, id) is some(pin) { fail :would_cross(pin) }
   }
 
+  prove if @walks_find_pins() {
+    every partner in partners { @is_clear(partner, to, id) }
+  }
+
   for partner in partners { @lift(partner, id) }
   @vacate(@entries[id].vertex, id)
   vertex = @occupy(to, id)
@@ -210,6 +218,9 @@ pub fn Mesh.move(edit self, id: PointId, to: Point) fails Refusal {
   entry.position = to
   entry.vertex = vertex
   for partner in partners { @lay(partner, id) }
+  prove every other: PointId {
+    @place(other) == if other == id { to } else { (old self).place(other) }
+  }
 }
 
 // Keeps the segment between two points in the mesh, as one edge or, if other points are on it, as
@@ -382,13 +393,37 @@ fn Mesh.obstacle(self, anchor: PointId, goal: Point, other: PointId) -> Pin? {
     pin.from != other and pin.to != other and @blocks(pin, anchor, goal)
   }
 
+  claim if result is none and @walks_find_pins() { @is_clear(anchor, goal, other) }
+
   start = @entries[anchor].position
-  for pin in @shown().pins_met(@entries[anchor].vertex, goal) {
+  met = @shown().pins_met(@entries[anchor].vertex, goal)
+  for pin in met {
     if pin.from == other or pin.to == other { continue }
     (from, to) = (@entries[pin.from].position, @entries[pin.to].position)
     if not segments_cross(start, goal, from, to) { continue }
     if not @has_pin(pin.from, pin.to) { panic("a pin that has gone holds no edges") }
     return pin
+  }
+
+  prove every pin in met {
+    pin.from == other or pin.to == other or not @blocks(pin, anchor, goal)
+  }
+
+  prove if @walks_find_pins() {
+    every pin: Pin {
+      if @is_listed(pin) and @blocks(pin, anchor, goal) { met.has(pin) }
+    }
+  }
+
+  prove every a: PointId {
+    every b: PointId {
+      if @walks_find_pins() and lists(@partners, a, b) and a != other and b != other {
+        not crosses(@place(anchor), goal, @place(a), @place(b))
+      }
+    }
+  } by {
+    prove @is_listed(Pin.between(a, b))
+    prove not @blocks(Pin.between(a, b), anchor, goal)
   }
 
   none
@@ -450,12 +485,44 @@ spec fn Mesh.keeps_other_pins(self, before: Mesh<T>, from: PointId, to: PointId)
 
 // Whether a pin exists, and the segment from a point to a position would cross it.
 spec fn Mesh.blocks(self, pin: Pin, anchor: PointId, goal: Point) -> Bool {
-  @has_pin(pin.from, pin.to)
-    and @position(anchor) is some(start)
-    and @position(pin.from) is some(from)
-    and @position(pin.to) is some(to)
-    and crosses(start, goal, from, to)
+  @has_pin(pin.from, pin.to) and crosses(@place(anchor), goal, @place(pin.from), @place(pin.to))
 }
+
+// Whether that segment would cross no pins, apart from those of the point `other`.
+spec fn Mesh.is_clear(self, anchor: PointId, goal: Point, other: PointId) -> Bool {
+  every a: PointId {
+    every b: PointId {
+      if lists(@partners, a, b) and a != other and b != other {
+        not crosses(@place(anchor), goal, @place(a), @place(b))
+      }
+    }
+  }
+}
+
+// Whether no two pins cross. Those that share a point can't.
+spec fn Mesh.pins_are_apart(self) -> Bool {
+  every a: PointId {
+    every b: PointId {
+      if lists(@partners, a, b) { @is_clear(a, @place(b), b) }
+    }
+  }
+}
+
+// Whether a walk from any point to any position meets all the pins that lie across its way.
+spec fn Mesh.walks_find_pins(self) -> Bool {
+  every anchor, entry in @entries {
+    every goal: Point {
+      if @shown().pins_met(entry.vertex, goal) returns met {
+        every pin: Pin {
+          if @is_listed(pin) and @blocks(pin, anchor, goal) { met.has(pin) }
+        }
+      }
+    }
+  }
+}
+
+// The position of a point that's known to be in the mesh.
+spec fn Mesh.place(self, id: PointId) -> Point { @position(id) else Point { x: 0, y: 0 } }
 
 spec fn Mesh.is_listed(self, pin: Pin) -> Bool { pin.from < pin.to and @has_pin(pin.from, pin.to) }
 
