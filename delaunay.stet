@@ -466,6 +466,11 @@ fn Mesh.vacate(edit self, vertex: Vertex, id: PointId) {
   if edit @constrained is some(constrained) { constrained.remove(vertex) }
 }
 
+// Whether an id has been given out, and its point has gone.
+internal spec fn Mesh.has_retired(self, id: PointId) -> Bool {
+  id < @next_id and not @entries.has(id)
+}
+
 // Whether every point but one has the position and the value that it had before.
 spec fn Mesh.keeps_other_points(self, before: Mesh<T>, changed: PointId) -> Bool {
   every id: PointId {
