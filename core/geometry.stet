@@ -69,6 +69,8 @@ fn straddles(a: Point, b: Point, c: Point, d: Point) -> Bool {
 // moving each point an infinitesimal way into the circle, and lesser points infinitely further, so
 // ties are broken consistently however many points share a circle.
 pub fn should_flip(a: Point, b: Point, left: Point, right: Point) -> Bool {
+  claim result == is_not_delaunay(a, b, left, right)
+
   if twice_area(a, b, left) <= 0 or twice_area(b, a, right) <= 0 { return false }
   depth = circle_depth(a, b, left, right)
   depth > 0 or (depth == 0 and least(left, right) < least(a, b))
@@ -111,6 +113,47 @@ pub proof fn crossing_is_symmetric(a: Point, b: Point, c: Point, d: Point) {
   about crosses(a, b, c, d)
   claim crosses(a, b, c, d) == crosses(c, d, a, b) and crosses(a, b, c, d) == crosses(b, a, c, d)
   claim if crosses(a, b, c, d) { a != b and a != c }
+}
+
+pub spec fn turns_left(a: Point, b: Point, c: Point) -> Bool {
+  opaque
+
+  shoelace(a, b, c) > 0
+}
+
+// Whether an edge is between two triangles, and the circle around one has the other's far corner
+// inside it, or else on it and the edge lacks the least of the four corners.
+pub spec fn is_not_delaunay(a: Point, b: Point, left: Point, right: Point) -> Bool {
+  opaque
+
+  depth = lifted_determinant(a, b, left, right)
+  has_least = (a <= left and a <= right) or (b <= left and b <= right)
+  turns_left(a, b, left)
+    and turns_left(b, a, right)
+    and (depth > 0 or (depth == 0 and not has_least))
+}
+
+// An edge is judged alike from both of its ends.
+pub proof fn both_ends_agree(a: Point, b: Point, left: Point, right: Point) {
+  claim is_not_delaunay(a, b, left, right) == is_not_delaunay(b, a, right, left)
+}
+
+// A triangle has three different corners, and turns the same way from each.
+pub proof fn every_corner_turns_left(a: Point, b: Point, c: Point) {
+  require turns_left(a, b, c)
+  claim turns_left(b, c, a) and turns_left(c, a, b) and a != b and b != c and c != a
+}
+
+// A flip turns two triangles into two others, whose common edge is Delaunay.
+pub proof fn a_flip_settles_its_edge(a: Point, b: Point, left: Point, right: Point) {
+  require is_not_delaunay(a, b, left, right)
+  claim turns_left(a, b, left) and turns_left(b, a, right)
+  claim turns_left(right, left, a) and turns_left(left, right, b)
+  claim not is_not_delaunay(right, left, a, b) and not is_not_delaunay(left, right, b, a)
+
+  a_flip_never_folds(a, b, left, right)
+  one_diagonal_wins(a, right, b, left)
+  both_ends_agree(right, left, a, b)
 }
 
 // A flip leaves two counterclockwise triangles, so it never folds the mesh over.

@@ -4,17 +4,27 @@
 // Faces aren't stored. So a lone vertex, a chain, and a mesh with a hole in the middle of an edit
 // are all ordinary graphs, and the outside of the hull is just another face.
 
-import ./geometry { Point, twice_area }
+part graph_rules, proofs/graph
+
+import ./geometry { Point, is_not_delaunay, turns_left, twice_area }
 
 pub type Vertex = distinct u32
 
 // A half-edge. Its twin's number differs only in the lowest bit.
 pub type Edge = distinct u32
 
-pub fn Edge.twin(self) -> Edge { self ^ 1 }
+pub fn Edge.twin(self) -> Edge {
+  claim u32(result) == if u32(self) % 2 == 0 { u32(self) + 1 } else { u32(self) - 1 }
+
+  self ^ 1
+}
 
 // The one of the two half-edges that stands for both.
-pub fn Edge.undirected(self) -> Edge { self & 0xffff_fffe }
+pub fn Edge.undirected(self) -> Edge {
+  claim u32(result) == u32(self) - u32(self) % 2
+
+  self & 0xffff_fffe
+}
 
 type Node { position: Point, edge: Edge? }
 type Link { origin: Vertex, next: Edge, previous: Edge }
@@ -59,6 +69,8 @@ pub fn Graph.apex(self, edge: Edge) -> Point { @end(@next(edge)) }
 
 // Whether the face on an edge's left is a triangle and not the outside, in a graph with no holes.
 pub fn Graph.has_triangle(self, edge: Edge) -> Bool {
+  claim result == turns_left(@start(edge), @end(edge), @apex(edge))
+
   twice_area(@start(edge), @end(edge), @apex(edge)) > 0
 }
 
@@ -123,6 +135,8 @@ pub fn Graph.split(edit self, edge: Edge, middle: Vertex) -> Edge {
 
 // Turns the edge between two triangles into their quadrilateral's other diagonal.
 pub fn Graph.flip(edit self, edge: Edge) {
+  claim if (old self).is_diagonal(edge) { @is_flip_of(old self, edge) }
+
   (right, left) = (@before(edge.twin()), @before(edge))
   @detach(edge)
   @detach(edge.twin())
@@ -156,6 +170,22 @@ fn Graph.attach_first(edit self, edge: Edge, origin: Vertex) {
 }
 
 fn Graph.attach_next_to(edit self, edge: Edge, previous: Edge) {
+  claim @has_places_of(old self) and @has_edges_of(old self)
+  claim if previous != edge and (old self).next(previous) != edge {
+    every number, link in @links {
+      was = (old @links)[number]
+      if number == u32(edge) {
+        link
+          == Link { origin: (old self).origin(previous), next: (old self).next(previous), previous }
+      } else {
+        link.origin == was.origin
+          and link.next == (if number == u32(previous) { edge } else { was.next })
+          and link.previous
+            == if number == u32((old self).next(previous)) { edge } else { was.previous }
+      }
+    }
+  }
+
   next = @next(previous)
   @links[u32(edge)] = Link { origin: @origin(previous), next, previous }
   @links[u32(previous)].next = edge
@@ -163,6 +193,15 @@ fn Graph.attach_next_to(edit self, edge: Edge, previous: Edge) {
 }
 
 fn Graph.detach(edit self, edge: Edge) {
+  spec gone = (old @links)[u32(edge)]
+  claim @has_places_of(old self) and @has_edges_of(old self)
+  claim every number, link in @links {
+    was = (old @links)[number]
+    link.origin == was.origin
+      and link.next == (if number == u32(gone.previous) { gone.next } else { was.next })
+      and link.previous == if number == u32(gone.next) { gone.previous } else { was.previous }
+  }
+
   Link { origin, next, previous } = @links[u32(edge)]
   @links[u32(previous)].next = next
   @links[u32(next)].previous = previous

@@ -1,6 +1,8 @@
 // Keeps a graph triangulated as vertices and pins come and go. Each edit first makes any valid
 // triangulation, and then flips edges until it's the constrained Delaunay one.
 
+part triangulation_rules, proofs/triangulation
+
 import ./geometry { Point, should_flip, twice_area }
 import ./graph { Edge, Graph, Vertex }
 import ./sites { PointId, insertion_order }
@@ -235,6 +237,8 @@ fn Triangulation.clip(edit self, edge: Edge) -> Edge {
 }
 
 fn Triangulation.needs_flip(self, edge: Edge) -> Bool {
+  claim if @graph.has(edge) { result == @is_out_of_place(edge) }
+
   should_flip(@graph.start(edge), @graph.end(edge), @graph.apex(edge), @graph.apex(edge.twin()))
     and not @is_pinned(edge)
 }
@@ -258,11 +262,24 @@ fn Triangulation.restore_around(edit self, vertex: Vertex) {
 // Flips edges until none needs it, given all those that may need it now. Returns false if it gave
 // up.
 fn Triangulation.restore(edit self, take suspects: List<Edge>, max_flips: Int?) -> Bool {
+  spec is_ready = (old self).can_restore(old suspects)
+  claim if is_ready { @is_rearrangement_of(old self) }
+  claim if is_ready and result { @is_delaunay() }
+  claim result or max_flips is not none
+
   var flips = 0
   while suspects.pop() is some(edge) {
-    if not @needs_flip(edge) { continue }
+    invariant if is_ready { @is_rearrangement_of(old self) and @can_restore(suspects) }
+
+    if not @needs_flip(edge) {
+      proof graph.twins_share_a_flaw(@graph, edge)
+      continue
+    }
+
     if flips == max_flips { return false }
     flips += 1
+    spec was = self
+    spec rest = suspects
     @graph.flip(edge)
     twin = edge.twin()
     suspects.extend([
@@ -271,6 +288,12 @@ fn Triangulation.restore(edit self, take suspects: List<Edge>, max_flips: Int?) 
       @graph.after(twin),
       @graph.before(twin),
     ])
+
+    proof if is_ready {
+      graph.a_flawed_edge_is_a_diagonal(was.graph, edge)
+      a_flip_rearranges(old self, was, self, edge)
+      a_flip_leaves_suspects(was, self, edge, rest + [edge], suspects)
+    }
   }
 
   true

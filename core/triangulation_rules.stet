@@ -1,0 +1,29 @@
+// The words in which claims describe a triangulation.
+
+part of triangulation
+
+// Whether an edge isn't pinned, and isn't locally Delaunay either.
+spec fn Triangulation.is_out_of_place(self, edge: Edge) -> Bool {
+  @graph.is_flawed(edge) and not @is_pinned(edge)
+}
+
+spec fn Triangulation.is_delaunay(self) -> Bool {
+  every edge: Edge { not @is_out_of_place(edge) }
+}
+
+// Whether the faces are triangles, and a list has all of the edges that are out of place.
+spec fn Triangulation.can_restore(self, suspects: [Edge]) -> Bool {
+  @graph.is_triangulated() and (every edge in suspects { @graph.has(edge) }) and every edge: Edge {
+    if @is_out_of_place(edge) { suspects.has(edge) or suspects.has(edge.twin()) }
+  }
+}
+
+// Whether counterclockwise triangles fill the same outline, and no pinned edge has moved.
+spec fn Triangulation.is_rearrangement_of(self, was: Triangulation) -> Bool {
+  @graph.is_triangulated()
+    and @graph.has_outline_of(was.graph)
+    and identical(@holders, was.holders)
+    and every edge: Edge {
+      if was.graph.has(edge) and was.is_pinned(edge) { @graph.has_ends_of(was.graph, edge) }
+    }
+}
