@@ -87,8 +87,23 @@ pub fn Triangulation.pin(edit self, from: Vertex, to: Vertex, pins: [Pin]) {
 
 // Releases the edges that a pin holds between two vertices.
 pub fn Triangulation.unpin(edit self, from: Vertex, to: Vertex, pin: Pin) {
+  claim if (old self).is_settled() {
+    Triangulation.rebuild called
+      or (@is_settled() and @graph.has_outline_of(old @graph) and @keeps_pins_of(old self, pin))
+  }
+
   var vertex = from, suspects = List<Edge>()
   while vertex != to {
+    invariant identical(@graph, old @graph)
+    invariant every edge, _ in @holders { (old @holders).has(edge) }
+    invariant every edge in suspects { (old @holders).has(edge) }
+    invariant every edge, _ in old @holders { @holders.has(edge) or suspects.has(edge) }
+    invariant every edge: Edge {
+      every other: Pin {
+        if other != pin { @holds(other, edge) == (old self).holds(other, edge) }
+      }
+    }
+
     reached = @next_stop(vertex, to, _ => panic("a pin runs along edges"))
     edge = @edge_between(vertex, reached).undirected()
     @holders[edge].retain(holder => holder != pin)
@@ -100,6 +115,7 @@ pub fn Triangulation.unpin(edit self, from: Vertex, to: Vertex, pin: Pin) {
     vertex = reached
   }
 
+  prove if (old self).is_settled() { @can_restore(suspects) }
   @restore_or_rebuild(suspects)
 }
 
@@ -246,12 +262,28 @@ fn Triangulation.needs_flip(self, edge: Edge) -> Bool {
 // Only the edges that face a new vertex can need a flip, and each flip gives it another spoke. So
 // one turn around the vertex is enough.
 fn Triangulation.restore_around(edit self, vertex: Vertex) {
+  spec is_ready = (old @graph).is_triangulated()
+    and (old @graph).edge_from(vertex) is some(edge)
+    and (old @graph).has(edge)
+  claim if is_ready { @is_rearrangement_of(old self) }
+
   first = @graph.edge_from(vertex) else panic("a new vertex has been joined")
   var spoke = first
   loop {
+    invariant if is_ready { @is_rearrangement_of(old self) and @graph.has(spoke) }
+
     facing = @graph.after(spoke)
+    prove if is_ready {
+      @graph.is_linked_at(spoke) and @graph.is_linked_at(spoke.twin())
+    }
+
     if @needs_flip(facing) {
+      spec was = self
       @graph.flip(facing)
+      proof if is_ready {
+        graph.a_flawed_edge_is_a_diagonal(was.graph, facing)
+        a_flip_rearranges(old self, was, self, facing)
+      }
     } else {
       spoke = @graph.next(spoke)
       if spoke == first { return }
@@ -302,8 +334,14 @@ fn Triangulation.restore(edit self, take suspects: List<Edge>, max_flips: Int?) 
 // Changing k edges can take k² flips, as when a pin between two long rows is released. There's only
 // one right result, so it's safe to give up on those and start again.
 fn Triangulation.restore_or_rebuild(edit self, take suspects: List<Edge>) {
-  if @restore(suspects, max_flips: @patience * @graph.capacity()) { return }
+  claim if (old self).can_restore(old suspects) {
+    Triangulation.rebuild called or (@is_rearrangement_of(old self) and @is_delaunay())
+  }
 
+  if not @restore(suspects, max_flips: @patience * @graph.capacity()) { @rebuild() }
+}
+
+fn Triangulation.rebuild(edit self) {
   vertices = @graph.joined_vertices()
   positions = vertices.map(vertex => @graph.position(vertex))
   held = @holders.map((edge, pins) => (@graph.origin(edge), @graph.target(edge), copy pins))

@@ -27,3 +27,23 @@ spec fn Triangulation.is_rearrangement_of(self, was: Triangulation) -> Bool {
       if was.graph.has(edge) and was.is_pinned(edge) { @graph.has_ends_of(was.graph, edge) }
     }
 }
+
+// Whether this is a constrained Delaunay triangulation, as it should be between edits.
+spec fn Triangulation.is_settled(self) -> Bool {
+  @graph.is_triangulated() and @is_delaunay() and every edge, _ in @holders { @graph.has(edge) }
+}
+
+spec fn Triangulation.holds(self, pin: Pin, edge: Edge) -> Bool {
+  @holders.get(edge.undirected()) is some(pins) and pins.has(pin)
+}
+
+// Whether every pin but one still holds its edges, and those are where they were.
+spec fn Triangulation.keeps_pins_of(self, was: Triangulation, released: Pin) -> Bool {
+  every edge: Edge {
+    every pin: Pin {
+      if pin != released and was.holds(pin, edge) {
+        @holds(pin, edge) and @graph.has_ends_of(was.graph, edge)
+      }
+    }
+  }
+}
