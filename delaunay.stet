@@ -3,7 +3,7 @@
 pub module
 
 import ./core/borders
-import ./core/geometry { crosses, segments_cross }
+import ./core/geometry { crosses, segments_cross, turns_left }
 import ./core/graph { Vertex }
 import ./core/sibson
 import ./core/sites { Sites }
@@ -312,6 +312,8 @@ pub fn Mesh.pins(self) -> List<Pin> {
 
 // The triangles, in an order that doesn't depend on how the mesh was built.
 pub fn Mesh.triangles(self) -> List<Triangle> {
+  claim every t in result { turns_left(t.a, t.b, t.c) and t.a < t.b and t.a < t.c }
+
   mesh = @shown().graph
   var triangles = List<Triangle>()
   for vertex in @sites.vertices() {

@@ -21,6 +21,7 @@ pub fn Point.of(x: Int, y: Int) -> Point? {
 }
 
 pub fn squared_distance(a: Point, b: Point) -> Int {
+  claim result == gap(a, b)
   claim 0 <= result <= 8 * max_coordinate * max_coordinate
 
   (a.x - b.x) * (a.x - b.x) + (a.y - b.y) * (a.y - b.y)

@@ -152,6 +152,8 @@ fn Triangulation.edge_between(self, from: Vertex, to: Vertex) -> Edge {
 // Replaces the edges that a segment crosses with one along it, and triangulates both sides.
 // Returns the edges of the new triangles.
 fn Triangulation.cut_through(edit self, crossed: [Edge], from: Vertex, to: Vertex) -> List<Edge> {
+  require not crossed.any(edge => @is_pinned(edge))
+
   first = @graph.before(crossed[0].twin())
   for edge in crossed { @graph.delete(edge) }
 

@@ -1,3 +1,6 @@
+import sim
+import tasks
+
 fn at(x: Int, y: Int) -> Point { Point.of(x, y) else panic("a test's points are in range") }
 
 // Each position's vertex is its index.
@@ -50,4 +53,14 @@ fn is_rebuilt_by_removal(rim_size: Int) -> Bool {
 test "a removal rebuilds the mesh only if its flips would take longer" {
   expect not is_rebuilt_by_removal(50)
   expect is_rebuilt_by_removal(1000)
+}
+
+test "a pin that should have been refused panics, and doesn't cut the other" {
+  var mesh = triangulate([at(-8, 0), at(8, 0), at(0, -1), at(0, 1)])
+  mesh.pin(0, 1, [Pin.between(0, 1)])
+  sim.allow_panics(1)
+  expect tasks.isolated(() => {
+    var own = copy mesh
+    own.pin(2, 3, [Pin.between(2, 3)])
+  }) fails tasks.StopReport { .. }
 }
