@@ -1,3 +1,4 @@
+import random
 import sim
 import tasks
 
@@ -63,4 +64,21 @@ test "a pin that should have been refused panics, and doesn't cut the other" {
     var own = copy mesh
     own.pin(2, 3, [Pin.between(2, 3)])
   }) fails tasks.StopReport { .. }
+}
+
+// The proofs about flips suppose this of a mesh, so they'd say nothing if real ones fell short.
+fn expect_settled(mesh: Triangulation) {
+  tested claim mesh.is_settled()
+}
+
+test "edits leave a triangulation as the proofs about flips suppose" (seed: u32) {
+  var rng = random.new(seed), positions = List.filled_by(16, i => at(i % 4, i / 4))
+  rng.shuffle(edit positions)
+  positions.truncate(3 + rng.below(6))
+  var mesh = triangulate(positions)
+  expect_settled(mesh)
+  mesh.pin(0, 1, [Pin.between(0, 1)])
+  expect_settled(mesh)
+  mesh.remove(2)
+  expect_settled(mesh)
 }
