@@ -80,6 +80,8 @@ pub type Mesh<T: Owned> {
       if lists(@partners, a, b) { a != b and lists(@partners, b, a) and @entries.has(a) }
     }
   }
+  // A point whose pins have all gone takes no memory for them.
+  claim every _, others in @partners { not others.is_empty() }
   // No edit makes pins cross, as long as walks find them. That they do is only tested.
   claim every pub method except [value] {
     if (old self).pins_are_apart() and (old self).walks_find_pins() { @pins_are_apart() }
@@ -88,6 +90,8 @@ pub type Mesh<T: Owned> {
   claim every pub method except [value] { @next_id >= old @next_id }
 
 pub fn Mesh.new() -> Mesh<T> {
+  claim result.size() == 0 and result.pins_are_apart()
+
   Mesh {
     entries: Map(),
     next_id: 0,
@@ -194,7 +198,9 @@ pub fn Mesh.move(edit self, id: PointId, to: Point) fails Refusal {
   claim identical(@partners, old @partners)
 
   // It's refused only for a reason that's true.
-  claim (fails :unknown_point(id)) == (@position(id) is none) and not fails :pinned_to_itself(_)
+  claim (fails :unknown_point(_)) == (@position(id) is none)
+  claim if fails :unknown_point(unknown) { unknown == id }
+  claim never fails :pinned_to_itself(_)
   claim if fails :would_cross(pin) {
     pin.from != id and pin.to != id and any partner in @pinned_to(id) { @blocks(pin, partner, to) }
   }

@@ -296,14 +296,16 @@ fn Triangulation.restore_around(edit self, vertex: Vertex) {
 // Flips edges until none needs it, given all those that may need it now. Returns false if it gave
 // up.
 fn Triangulation.restore(edit self, take suspects: List<Edge>, max_flips: Int?) -> Bool {
-  spec is_ready = (old self).can_restore(old suspects)
+  spec is_ready = (old self).can_flip(old suspects)
+  spec has_all = (old self).can_restore(old suspects)
   claim if is_ready { @is_rearrangement_of(old self) }
-  claim if is_ready and result { @is_delaunay() }
+  claim if has_all and result { @is_delaunay() }
   claim result or max_flips is not none
 
   var flips = 0
   while suspects.pop() is some(edge) {
-    invariant if is_ready { @is_rearrangement_of(old self) and @can_restore(suspects) }
+    invariant if is_ready { @is_rearrangement_of(old self) and @can_flip(suspects) }
+    invariant if has_all { @can_restore(suspects) }
 
     if not @needs_flip(edge) {
       proof graph.twins_share_a_flaw(@graph, edge)
@@ -326,7 +328,9 @@ fn Triangulation.restore(edit self, take suspects: List<Edge>, max_flips: Int?) 
     proof if is_ready {
       graph.a_flawed_edge_is_a_diagonal(was.graph, edge)
       a_flip_rearranges(old self, was, self, edge)
-      a_flip_leaves_suspects(was, self, edge, rest + [edge], suspects)
+      if has_all {
+        a_flip_leaves_suspects(was, self, edge, rest + [edge], suspects)
+      }
     }
   }
 

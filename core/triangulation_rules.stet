@@ -11,9 +11,14 @@ spec fn Triangulation.is_delaunay(self) -> Bool {
   every edge: Edge { not @is_out_of_place(edge) }
 }
 
-// Whether the faces are triangles, and a list has all of the edges that are out of place.
+// Whether the faces are triangles, and some edges are in use.
+spec fn Triangulation.can_flip(self, suspects: [Edge]) -> Bool {
+  @graph.is_triangulated() and every edge in suspects { @graph.has(edge) }
+}
+
+// Whether those also include each edge that's out of place.
 spec fn Triangulation.can_restore(self, suspects: [Edge]) -> Bool {
-  @graph.is_triangulated() and (every edge in suspects { @graph.has(edge) }) and every edge: Edge {
+  @can_flip(suspects) and every edge: Edge {
     if @is_out_of_place(edge) { suspects.has(edge) or suspects.has(edge.twin()) }
   }
 }
