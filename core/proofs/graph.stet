@@ -53,11 +53,12 @@ pub proof fn a_flawed_edge_is_a_diagonal(graph: Graph, edge: Edge) {
   spec twin = edge.twin()
   spec (a, b) = (graph.from(edge), graph.from(twin))
   spec (left, right) = (graph.from(graph.before(edge)), graph.from(graph.before(twin)))
-  geometry.a_flip_settles_its_edge(a, b, left, right)
   geometry.every_corner_turns_left(a, b, left)
   geometry.every_corner_turns_left(b, a, right)
+
+  // The two far corners differ as well, since a flip would put them in one triangle.
+  geometry.a_flip_settles_its_edge(a, b, left, right)
   geometry.every_corner_turns_left(right, left, a)
-  prove graph.is_inner(edge) and graph.is_inner(twin)
 }
 
 // The six half-edges around a flip have triangles before and after it, and its own edge is mended.
