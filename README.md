@@ -77,25 +77,57 @@ call on large meshes, including a grid, a chain and a wheel.
 
 ## What's proved
 
+The proofs are about calls that return. That edits and queries do is only tested.
+
+**Geometry**
 - The tests for a point's side of a line and of a circle equal the textbook determinants, and can't
   overflow. Two segments are said to cross exactly if they meet at one point that's inside both.
-- The rule for flipping an edge keeps exactly one diagonal of a convex quadrilateral, even in a tie,
-  and never turns a triangle over.
+- The rule for flipping an edge keeps exactly one diagonal of a convex quadrilateral, even in a tie
+  and from whichever end it's seen, and never turns a triangle over.
 - Before it's rounded, the corner that's worked out for three points is equally far from them.
-- A refused `move` or `pin` changes nothing.
-- `insert` stores its point under an id that wasn't in use, `move` keeps the point's value and pins,
-  and `remove` returns its value. No edit changes another point's position or value.
+
+**Points and pins.** These are proved for meshes of Int, F64 and Text. For a type of your own, put a
+claim on your function that calls the mesh, and they're proved again for it.
+- `insert` and `insert_all` store each point under an id that has never been used, `move` puts the
+  point where you asked with its value, and `remove` returns its value. No edit changes another
+  point's position or value. For F64, it's also proved that a removed point never comes back.
+- `pin` and `unpin` change just their own pin, `remove` drops just its point's pins, and the other
+  edits change none. Every pin joins two points of the mesh, and `pins()` lists each one.
+- A refused `move` or `pin` changes nothing, and its reason is true: the id isn't in the mesh, both
+  ids are the same, or the segments would cross. That the pin which it names still exists is checked
+  on every such refusal.
+- No edit makes two pins cross, provided that the walk along a segment meets every pin in its way.
+  That it does is only tested.
 - `pin` and `unpin` leave alone the triangulation from which cells and weights are read.
 
-The last three are proved for meshes of Int, and for calls that return.
+**Triangles.** An edit first cuts or fills some triangles, and then flips edges. The proofs cover
+the flips, and suppose that they start from counterclockwise triangles that are properly linked.
+- Flips keep the triangles that way, keep the mesh's outline, and never move a pinned edge.
+- The loop of flips that ends a removal, a pinning or an unpinning leaves every unpinned edge
+  locally Delaunay, if it's given each one that isn't, and doesn't give way to a rebuild.
+- Releasing a pin from a constrained Delaunay triangulation leaves another, in which the other pins
+  hold the same edges, unless it rebuilds the mesh. That `unpin` releases the right edges is only
+  tested.
+- In any mesh, each triangle that `triangles()` lists is counterclockwise and has some area.
 
 ## What's only tested
 
-That the mesh as a whole is right is tested and not proved. Random edits are compared with a plain
-model after each one, on grids, lines, circles, slivers and the ends of the range. That checks that
-the triangles cover the hull, pins stay, other edges are locally Delaunay, the order of edits leaves
-no trace, and an edit is refused exactly if pins would cross. Cells, areas, nearest points and
-weights are compared with brute force.
+That the mesh as a whole is right is tested and not proved. No proof covers finding a position,
+cutting and filling triangles, choosing the edges to flip after an insert, a pinning or a removal,
+or a rebuild. So it's only tested that the triangles cover the hull, that each pin is made of edges,
+that every edit ends Delaunay, and that the order of edits leaves no trace. The same goes for cells,
+areas, nearest points and weights.
 
-Indexes into the mesh's storage are checked at run time. They have 32 bits, which is enough for 700
-million vertices.
+- Random edits are made on grids, lines, circles, slivers and the ends of the range. After each one,
+  the mesh and any refusal are compared with a plain model, and cells, nearest points and weights
+  with exact brute force. The same runs are made on a mesh that rebuilds at every chance.
+- Every single edit is tried on every set of points in a 3 by 3 grid, with no pin and with each one.
+- Tests check that a rebuild happens on the large inputs that need it, and not on small ones.
+  test/scale.stet fails if a job on 100,000 points takes over 200 µs a point.
+
+## What's checked at run time
+
+These would only fail through a bug in the package, and then panic.
+- Laying a pin never cuts an edge that another pin holds.
+- Indexes into the mesh's storage are in range. They have 32 bits, which is enough for 700 million
+  vertices.
