@@ -138,6 +138,23 @@ fn valley(count: Int) {
   check(mesh.edges() == before, "the pin leaves no trace")
 }
 
+// A pin between a plot's corners cuts most of the edges that join the posts of its fence.
+fn plot(count: Int) {
+  (width, height) = (count / 8 * 3, count / 8)
+  posts = List.filled_by(width, i => at(i, 0))
+    + List.filled_by(height, i => at(width, i))
+    + List.filled_by(width, i => at(width - i, height))
+    + List.filled_by(height, i => at(0, height - i))
+
+  var mesh = Mesh<F64>.new()
+  ids = mesh.insert_all(posts.map(post => (post, 0.0)))
+  timed("plot: pin a diagonal", count, () => {
+    mesh.pin(ids[0], ids[width + height]) catch e { panic("{e}") }
+  })
+
+  check(twice_covered(mesh) == 2 * width * height, "the triangles cover the plot")
+}
+
 // The hub of a wheel is joined to most of its rim.
 fn wheel(count: Int) {
   radius = F64(max_coordinate)
@@ -174,5 +191,6 @@ fn main() {
   grid(count)
   chain(count)
   valley(count)
+  plot(count)
   wheel(count)
 }
