@@ -82,3 +82,39 @@ test "edits leave a triangulation as the proofs about flips suppose" (seed: u32)
   mesh.remove(2)
   expect_settled(mesh)
 }
+
+// Points along the sides of a random polygon, which are straight or else bent by rounding.
+fn outline(count: Int, edit rng: random.Rng) -> List<Point> {
+  corners = List.filled_by(3 + rng.below(4), _ => at(rng.below(1 << 29), rng.below(1 << 29)))
+  (per_side, is_straight) = (count / corners.size, rng.chance(0.5))
+  var points = Set<Point>()
+  for i, from in corners {
+    to = corners[(i + 1) % corners.size]
+    (dx, dy) = (to.x - from.x, to.y - from.y)
+    for k in 0..per_side {
+      points.add(
+        if is_straight {
+          at(from.x + dx / per_side * k, from.y + dy / per_side * k)
+        } else {
+          at(from.x + dx * k / per_side, from.y + dy * k / per_side)
+        }
+      )
+    }
+  }
+
+  points.into_list()
+}
+
+// Building a mesh takes about three flips a vertex.
+fn pin_cheaply(edit mesh: Triangulation, size: Int, from: Vertex, to: Vertex) {
+  tested claim Graph.flip.calls.size <= 8 * size
+
+  mesh.pin(from, to, [Pin.between(0, 1)])
+}
+
+test "whatever the shape, a pin takes about as few flips as building the mesh" (seed: u32) {
+  var rng = random.new(seed), points = outline(600, edit rng)
+  rng.shuffle(edit points)
+  var mesh = triangulate(points)
+  pin_cheaply(edit mesh, points.size, 0, 1)
+}
