@@ -71,9 +71,9 @@ the triangulation, and from then on each edit updates both.
 
 An edit costs more if it changes many edges, or is beside a vertex that has many edges or repeats.
 Inserting a grid row by row changes a row of edges each time, which `insert_all` avoids. A removal
-or an unpinning that has taken as long as building the mesh again does that instead. Laying a pin
-has no such limit, and across k edges its worst case is about k² flips. test/scale.stet times each
-call on large meshes, including a grid, a chain and a wheel.
+or an unpinning that has taken as long as building the mesh again does that instead. A long pin
+takes about as long as building a mesh of the points beside it. test/scale.stet times each call on
+large meshes, including a grid, a chain and a wheel.
 
 ## What's proved
 
@@ -122,8 +122,9 @@ areas, nearest points and weights.
   the mesh and any refusal are compared with a plain model, and cells, nearest points and weights
   with exact brute force. The same runs are made on a mesh that rebuilds at every chance.
 - Every single edit is tried on every set of points in a 3 by 3 grid, with no pin and with each one.
-- Tests check that a rebuild happens on the large inputs that need it, and not on small ones.
-  test/scale.stet fails if a job on 100,000 points takes over 200 µs a point.
+- Tests check that a rebuild happens on the large inputs that need it, and not on small ones, and
+  count the flips that a pin takes across random outlines. test/scale.stet fails if a job on 100,000
+  points takes over 200 µs a point.
 
 ## What's checked at run time
 

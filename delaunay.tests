@@ -1,10 +1,12 @@
 // Tests that need a mesh which users can't make. The rest are in tests/.
 
+import random
 import ./tests/layouts { Layout }
 import ./tests/model { expect_edits_agree }
 import ./tests/rules { at, expect_sound }
 
-// A mesh that's rebuilt whenever a removal or an unpinning needs any flip at all.
+// A mesh that's rebuilt whenever a removal or an unpinning needs any flip at all, and that plans
+// each side of every pin.
 fn impatient_mesh() -> Mesh<Int> {
   Mesh { ..Mesh<Int>.new(), plain: Triangulation.new(patience: 0) }
 }
@@ -28,6 +30,23 @@ test "a rebuild keeps each of the pins that overlap on an edge" {
     expect mesh.unpin(ids[a], ids[b])
     expect_sound(mesh, positions, pins.map(((from, to)) => (positions[from], positions[to])))
   }
+}
+
+test "a pin may pass under a tooth that hides the corners of its hole from each other" (seed: u32) {
+  var rng = random.new(seed), mesh = impatient_mesh()
+  hidden = at(1 + rng.below(3), 1 + rng.below(99))
+  var positions = List.filled_by(4, _ => at(-1 - rng.below(150), 1 + rng.below(120)))
+  positions.extend([hidden, at(-50, -1), at(50, -1)])
+  for position in positions { _ = mesh.insert(position, 0) }
+
+  pins: List<(Point, Point)> = [(at(0, 1), at(0, 100)), (at(-1000, 0), at(1000, 0))]
+  for (from, to) in pins {
+    (a, b) = (mesh.insert(from, 0), mesh.insert(to, 0))
+    mesh.pin(a, b)
+    positions.extend([from, to])
+  }
+
+  expect_sound(mesh, positions, pins)
 }
 
 test "any edits keep the rules when rebuilds take the place of flips" (layout: Layout, seed: u32) {

@@ -23,8 +23,8 @@ pub type Triangulation {
   // pins that overlap share some.
   holders: Map<Edge, List<Pin>>,
 
-  // How many flips an edit may take for each edge before it rebuilds instead. Tests lower this, so
-  // that small meshes are rebuilt too.
+  // How many flips an edit may take for each edge before it builds afresh instead. Tests lower
+  // this, so that small meshes are treated as large ones are.
   patience: Size,
 }
 
@@ -161,8 +161,36 @@ fn Triangulation.cut_through(edit self, crossed: [Edge], from: Vertex, to: Verte
   left = @path_to(@graph.after(right[right.size - 1]), from)
 
   // Filling the right side ends with the edge along the segment.
-  added = @fill_bays(right) + @fill_bays(left)
+  added = @fill_side(right) + @fill_side(left)
   right + left + added
+}
+
+// Triangulates the hole between a path and the segment that joins its ends. Returns the new edges.
+// Filling it in just any way can leave k² / 2 flips to do for k edges. So a long one is planned,
+// which takes about as long as 4 * patience flips for each edge.
+fn Triangulation.fill_side(edit self, path: [Edge]) -> List<Edge> {
+  if path.size <= 8 * @patience { return @fill_bays(path, (_, _) => true) }
+  wanted = @plan_side(path)
+  @fill_bays(path, (from, to) => wanted.has((from, to)))
+}
+
+// The half-edges of a triangulation of just a path's corners, in which the path is pinned. Those
+// inside its hole need no flips. Laying those pins may take plans too, each with fewer corners.
+fn Triangulation.plan_side(self, path: [Edge]) -> Set<(Point, Point)> {
+  var plan = Triangulation.new(@patience), corners = Map<Point, Vertex>()
+  for position in [@graph.start(path[0])] + path.map(edge => @graph.end(edge)) {
+    plan.graph.place(corners.get_or_insert(position, Vertex(u32(corners.size))), position)
+  }
+
+  held = path.map(edge => (corners[@graph.start(edge)], corners[@graph.end(edge)], List<Pin>()))
+  plan.build(corners.values(), held)
+
+  var wanted = Set<(Point, Point)>()
+  for position, vertex in corners {
+    for spoke in plan.graph.spokes(vertex) { wanted.add((position, plan.graph.end(spoke))) }
+  }
+
+  wanted
 }
 
 // The edges around the face on the left of `first`, from that one until they reach a vertex.
@@ -195,7 +223,12 @@ fn Triangulation.cut_out(edit self, vertex: Vertex, spokes: [Edge]) {
 
   for spoke in spokes { @graph.delete(spoke) }
 
-  added = if gap is none { @fill_star(rim, @graph.position(vertex)) } else { @fill_bays(rim) }
+  added = if gap is none {
+    @fill_star(rim, @graph.position(vertex))
+  } else {
+    @fill_bays(rim, (_, _) => true)
+  }
+
   @restore_or_rebuild(rim + added)
 }
 
@@ -217,13 +250,20 @@ fn Triangulation.fill_star(edit self, rim: [Edge], centre: Point) -> List<Edge> 
   added
 }
 
-// Fills the bays on the left of a path, as a Graham scan does. Returns the new edges.
-// The path's corners have to be in sight, in order, of a point or a segment on that side.
-fn Triangulation.fill_bays(edit self, path: [Edge]) -> List<Edge> {
+// Fills the bays on the left of a path, as a Graham scan does, and returns the new edges. It only
+// adds those that `may_join` allows. The path's corners have to be in sight, in order, of a point
+// or a segment on that side.
+fn Triangulation.fill_bays(
+  edit self,
+  path: [Edge],
+  may_join: fn(Point, Point) -> Bool,
+) -> List<Edge> {
   var added = List<Edge>(), shore = List<Edge>()
   for edge in path {
     var newest = edge
-    while shore.last() is some(last) and @is_ear(last) {
+    while shore.last() is some(last)
+        and @is_ear(last)
+        and may_join(@graph.start(last), @graph.end(newest)) {
       _ = shore.pop()
       newest = @clip(last)
       added.push(newest)
@@ -349,11 +389,15 @@ fn Triangulation.restore_or_rebuild(edit self, take suspects: List<Edge>) {
 
 fn Triangulation.rebuild(edit self) {
   vertices = @graph.joined_vertices()
-  positions = vertices.map(vertex => @graph.position(vertex))
   held = @holders.map((edge, pins) => (@graph.origin(edge), @graph.target(edge), copy pins))
   @graph.delete_all_edges()
   @holders.clear()
+  @build(vertices, held)
+}
 
+// Triangulates some vertices of a graph that has no edges, and pins segments between them.
+fn Triangulation.build(edit self, vertices: [Vertex], held: [(Vertex, Vertex, List<Pin>)]) {
+  positions = vertices.map(vertex => @graph.position(vertex))
   var previous: Vertex? = none
   for i in insertion_order(positions) {
     @insert(vertices[i], positions[i], previous)

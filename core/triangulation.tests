@@ -113,7 +113,7 @@ fn pin_cheaply(edit mesh: Triangulation, size: Int, from: Vertex, to: Vertex) {
 }
 
 test "whatever the shape, a pin takes about as few flips as building the mesh" (seed: u32) {
-  var rng = random.new(seed), points = outline(600, edit rng)
+  var rng = random.new(seed), points = outline(2500, edit rng)
   rng.shuffle(edit points)
   var mesh = triangulate(points)
   pin_cheaply(edit mesh, points.size, 0, 1)
