@@ -15,12 +15,15 @@ fn check(is_true: Bool, what: Str) {
 // leaves room for a slow or busy machine, while the valley needs 500 µs without its rebuild.
 const limit_per_point = 200us
 
-fn timed(what: Str, count: Int, work: fn()) {
+// The same, for jobs that change few edges or none, and need about 1 µs.
+const limit_for_light_jobs = 12us
+
+fn timed(what: Str, count: Int, work: fn(), limit: Duration = limit_per_point) {
   start = Clock.monotonic()
   work()
   taken = Clock.monotonic() - start
   Console.print("{what.pad_end(52)}{taken.ms()} ms")
-  check(taken <= limit_per_point * count, "\"{what}\" takes at most {limit_per_point} a point")
+  check(taken <= limit * count, "\"{what}\" takes at most {limit} a point")
 }
 
 fn anywhere(edit rng: Rng) -> Point {
@@ -178,6 +181,16 @@ fn wheel(count: Int) {
   check(mesh.edges() == before, "the hub leaves no trace")
 }
 
+// A logger that stood still gives the same position again and again.
+fn repeats(count: Int) {
+  var mesh = Mesh<F64>.new()
+  timed("repeats: insert all at once", count, () => {
+    _ = mesh.insert_all(List.filled(count, (at(7, 7), 0.0)))
+  }, limit: limit_for_light_jobs)
+
+  check(mesh.points_at(at(7, 7)) == mesh.ids(), "they're listed oldest first")
+}
+
 fn whole(x: F64) -> Int { x.round().to_int() else panic("the wheel is in range") }
 
 fn main() {
@@ -193,4 +206,5 @@ fn main() {
   valley(count)
   plot(count)
   wheel(count)
+  repeats(5 * count)
 }
