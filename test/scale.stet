@@ -191,6 +191,34 @@ fn repeats(count: Int) {
   check(mesh.points_at(at(7, 7)) == mesh.ids(), "they're listed oldest first")
 }
 
+// In whatever order they're made, calls cost no more for the repeats that share a point's vertex.
+fn piles(count: Int) {
+  spots = [at(0, 0), at(9, 0), at(0, 9)]
+  var rng = random.new(1), mesh = Mesh<F64>.new(), ids = List<PointId>()
+  timed("piles: insert each", count, () => {
+    for _ in 0..count { ids.push(mesh.insert(spots[0], 0.0)) }
+  }, limit: limit_for_light_jobs)
+
+  timed("piles: find the nearest as many times", count, () => {
+    for _ in 0..count {
+      check(mesh.nearest(at(1, 1)) == ids[0], "the oldest is nearest")
+    }
+  }, limit: limit_for_light_jobs)
+
+  rng.shuffle(edit ids)
+  timed("piles: move each to one of three", count, () => {
+    for id in ids {
+      mesh.move(id, spots[rng.below(spots.size)]) catch e { panic("{e}") }
+    }
+  }, limit: limit_for_light_jobs)
+
+  timed("piles: remove each, oldest first", count, () => {
+    for id in mesh.ids() { _ = mesh.remove(id) }
+  }, limit: limit_for_light_jobs)
+
+  check(mesh.size() == 0 and mesh.edges().is_empty(), "nothing is left")
+}
+
 fn whole(x: F64) -> Int { x.round().to_int() else panic("the wheel is in range") }
 
 fn main() {
@@ -206,5 +234,6 @@ fn main() {
   valley(count)
   plot(count)
   wheel(count)
+  piles(5 * count)
   repeats(5 * count)
 }
