@@ -69,7 +69,7 @@ With a million scattered points, on one core, a point takes about 1 µs in `inse
 insert by itself, 5 µs to interpolate, and 14 µs to move once there's a pin. The first pin copies
 the triangulation, and from then on each edit updates both.
 
-An edit costs more if it changes many edges, or is beside a vertex that has many edges or repeats.
+An edit costs more if it changes many edges, or is beside a vertex that has many edges.
 Inserting a grid row by row changes a row of edges each time, which `insert_all` avoids. A removal
 or an unpinning that has taken as long as building the mesh again does that instead. A long pin
 takes about as long as building a mesh of the points beside it. test/scale.stet times each call on

@@ -115,7 +115,7 @@ pub fn Mesh.value(self, id: PointId) -> edit T? { (try @entries.get(id)).value }
 
 // The points that share a position, oldest first.
 pub fn Mesh.points_at(self, position: Point) -> List<PointId> {
-  copy @sites.points(@sites.at(position) else return [])
+  @sites.points(@sites.at(position) else return [])
 }
 
 // Adds a point. If there's already one at that position, they share a vertex. If it's on a pin, the
@@ -357,7 +357,8 @@ pub fn Mesh.cell(self, id: PointId) -> Cell? {
 // The point that's nearest to a position, or none if the mesh is empty. A tie goes to the least
 // position, and then to the oldest point.
 pub fn Mesh.nearest(self, position: Point) -> PointId? {
-  @sites.points(voronoi.nearest(@plain.graph, try @sites.near(position), position))[0]
+  vertex = voronoi.nearest(@plain.graph, try @sites.near(position), position)
+  @sites.oldest_point(vertex) else panic("every vertex has a point")
 }
 
 // A position's natural neighbours, which pins don't affect. Their weights are positive and add up
@@ -468,7 +469,7 @@ fn Mesh.occupy(edit self, position: Point, id: PointId) -> Vertex {
 // Takes a point from its vertex, which is removed if no others share it.
 fn Mesh.vacate(edit self, vertex: Vertex, id: PointId) {
   @sites.leave(vertex, id)
-  if not @sites.points(vertex).is_empty() { return }
+  if @sites.oldest_point(vertex) is not none { return }
   @sites.close(@plain.graph.position(vertex))
   @plain.remove(vertex)
   if edit @constrained is some(constrained) { constrained.remove(vertex) }

@@ -2,7 +2,7 @@
 // so that a walk from there is usually a few steps.
 
 import random
-import sorted { SortedMap }
+import sorted { SortedMap, SortedSet }
 import ./geometry { Coordinate, Point, max_coordinate }
 import ./graph { Vertex }
 
@@ -10,8 +10,11 @@ pub type PointId = distinct Int
 
 pub type Sites {
   by_key: SortedMap<u64, Vertex> = SortedMap.new(),
-  residents: List<List<PointId>> = [],
   vacant: List<Vertex> = [],
+
+  // Most vertices have just one point, so each one's oldest is kept apart from the rest.
+  oldest: List<PointId?> = [],
+  repeats: SortedSet<(Vertex, PointId)> = SortedSet.new(),
 }
 
 pub fn Sites.new() -> Sites { Sites {} }
@@ -19,8 +22,19 @@ pub fn Sites.new() -> Sites { Sites {} }
 // The vertices, in an order that depends only on their positions.
 pub fn Sites.vertices(self) -> List<Vertex> { @by_key.values() }
 
+pub fn Sites.oldest_point(self, vertex: Vertex) -> PointId? { @oldest[u32(vertex)] }
+
 // The points at a vertex, oldest first.
-pub fn Sites.points(self, vertex: Vertex) -> [PointId] { @residents[u32(vertex)] }
+pub fn Sites.points(self, vertex: Vertex) -> List<PointId> {
+  first = @oldest_point(vertex) else return []
+  var ids: List<PointId> = [first]
+  for (home, id) in @repeats.iter().at_least((vertex, first)) {
+    if home != vertex { break }
+    ids.push(id)
+  }
+
+  ids
+}
 
 pub fn Sites.at(self, position: Point) -> Vertex? { try @by_key.get(z_order(position)) }
 
@@ -37,8 +51,8 @@ pub fn Sites.near(self, position: Point) -> Vertex? {
 // Numbers a new vertex, for a position that has none.
 pub fn Sites.open(edit self, position: Point) -> Vertex {
   vertex = @vacant.pop() else {
-    @residents.push([])
-    Vertex(u32(@residents.size - 1))
+    @oldest.push(none)
+    Vertex(u32(@oldest.size - 1))
   }
 
   _ = @by_key.put(z_order(position), vertex)
@@ -51,13 +65,27 @@ pub fn Sites.close(edit self, position: Point) {
 }
 
 pub fn Sites.enter(edit self, vertex: Vertex, id: PointId) {
-  edit ids = @residents[u32(vertex)]
-  ids.insert(ids.partition_point(other => other < id), id)
+  if @oldest_point(vertex) is some(first) {
+    @oldest[u32(vertex)] = min(first, id)
+    _ = @repeats.add((vertex, max(first, id)))
+  } else {
+    @oldest[u32(vertex)] = id
+  }
 }
 
 pub fn Sites.leave(edit self, vertex: Vertex, id: PointId) {
-  edit ids = @residents[u32(vertex)]
-  ids.remove(ids.partition_point(other => other < id))
+  if @oldest_point(vertex) != id {
+    if not @repeats.remove((vertex, id)) { panic("a point leaves the vertex that it entered") }
+    return
+  }
+
+  var later = @repeats.iter().at_least((vertex, id))
+  if later.next() is some((home, heir)) and home == vertex {
+    @oldest[u32(vertex)] = heir
+    _ = @repeats.remove((vertex, heir))
+  } else {
+    @oldest[u32(vertex)] = none
+  }
 }
 
 // A quick order in which to insert some positions, as indexes. A random order keeps the flips few,
