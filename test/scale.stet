@@ -181,6 +181,20 @@ fn wheel(count: Int) {
   check(mesh.edges() == before, "the hub leaves no trace")
 }
 
+// A mast is pinned to each of its customers.
+fn mast(count: Int) {
+  var rng = random.new(1), mesh = Mesh<F64>.new()
+  customers = mesh.insert_all(List.filled_by(count, _ => (anywhere(edit rng), 0.0)))
+  hub = mesh.insert(at(0, 0), 0.0)
+  timed("mast: pin it to each point", count, () => {
+    for customer in customers {
+      mesh.pin(hub, customer) catch e { panic("{e}") }
+    }
+  })
+
+  check(mesh.edges().count(edge => edge.is_pinned) == count, "each pin holds one edge")
+}
+
 // A logger that stood still gives the same position again and again.
 fn repeats(count: Int) {
   var mesh = Mesh<F64>.new()
@@ -234,6 +248,7 @@ fn main() {
   valley(count)
   plot(count)
   wheel(count)
+  mast(count / 4)
   piles(5 * count)
   repeats(5 * count)
 }
