@@ -241,11 +241,15 @@ pub fn Mesh.pin(edit self, a: PointId, b: PointId) fails Refusal {
   claim if fails :pinned_to_itself(id) { id == a and id == b }
   claim if fails :would_cross(pin) { @position(b) is some(goal) and @blocks(pin, a, goal) }
 
-  if not @entries.has(a) { fail :unknown_point(a) }
+  start = @position(a) else fail :unknown_point(a)
   goal = @position(b) else fail :unknown_point(b)
   if a == b { fail :pinned_to_itself(a) }
   if @has_pin(a, b) { return }
-  if @obstacle(a, goal, b) is some(pin) { fail :would_cross(pin) }
+
+  // It's quicker to walk from the end that has fewer edges.
+  is_reversed = @shown().graph.is_busier(@entries[a].vertex, @entries[b].vertex)
+  obstacle = if is_reversed { @obstacle(b, start, a) } else { @obstacle(a, goal, b) }
+  if obstacle is some(pin) { fail :would_cross(pin) }
 
   @partners.get_or_insert(a, []).push(b)
   @partners.get_or_insert(b, []).push(a)
@@ -438,8 +442,7 @@ fn Mesh.obstacle(self, anchor: PointId, goal: Point, other: PointId) -> Pin? {
   none
 }
 
-// Has a pin hold the edges between its ends. This and `lift` look at every edge of `from`, so to
-// handle all of a point's pins, start from their other ends.
+// Has a pin hold the edges between its ends.
 fn Mesh.lay(edit self, from: PointId, to: PointId) {
   if @constrained is none { @constrained = @plain }
   edit constrained = @constrained else panic("it has just been made")

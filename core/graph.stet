@@ -94,6 +94,19 @@ pub fn Graph.spokes(self, vertex: Vertex) -> List<Edge> {
   spokes
 }
 
+// Whether one vertex has more edges than another. It counts no further than the lesser number.
+pub fn Graph.is_busier(self, vertex: Vertex, other: Vertex) -> Bool {
+  first = @edge_from(vertex) else return false
+  other_first = @edge_from(other) else return true
+  var edge = @next(first), other_edge = @next(other_first)
+  while edge != first and other_edge != other_first {
+    edge = @next(edge)
+    other_edge = @next(other_edge)
+  }
+
+  edge != first
+}
+
 // Adds a vertex with no edges. The caller numbers the vertices, without gaps, and may reuse the
 // number of one that has lost its edges.
 pub fn Graph.place(edit self, vertex: Vertex, position: Point) {

@@ -72,7 +72,8 @@ pub fn Triangulation.remove(edit self, vertex: Vertex) {
 
 // Makes edges of the segment between two vertices, and has some pins hold them. The segment
 // mustn't cross a pin.
-pub fn Triangulation.pin(edit self, from: Vertex, to: Vertex, pins: [Pin]) {
+pub fn Triangulation.pin(edit self, a: Vertex, b: Vertex, pins: [Pin]) {
+  (from, to) = @quieter_first(a, b)
   var vertex = from, suspects = List<Edge>()
   while vertex != to {
     var crossed = List<Edge>()
@@ -86,12 +87,13 @@ pub fn Triangulation.pin(edit self, from: Vertex, to: Vertex, pins: [Pin]) {
 }
 
 // Releases the edges that a pin holds between two vertices.
-pub fn Triangulation.unpin(edit self, from: Vertex, to: Vertex, pin: Pin) {
+pub fn Triangulation.unpin(edit self, a: Vertex, b: Vertex, pin: Pin) {
   claim if (old self).is_settled() {
     Triangulation.rebuild called
       or (@is_settled() and @graph.has_outline_of(old @graph) and @keeps_pins_of(old self, pin))
   }
 
+  (from, to) = @quieter_first(a, b)
   var vertex = from, suspects = List<Edge>()
   while vertex != to {
     invariant identical(@graph, old @graph)
@@ -135,6 +137,11 @@ pub fn Triangulation.pins_met(self, from: Vertex, goal: Point) -> List<Pin> {
   }
 
   pins
+}
+
+// A walk looks at every edge of the vertex that it leaves, and at none of the one where it ends.
+fn Triangulation.quieter_first(self, a: Vertex, b: Vertex) -> (Vertex, Vertex) {
+  if @graph.is_busier(a, b) { (b, a) } else { (a, b) }
 }
 
 // The next vertex on the segment between two others.
