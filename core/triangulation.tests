@@ -113,8 +113,15 @@ fn pin_cheaply(edit mesh: Triangulation, size: Int, from: Vertex, to: Vertex) {
 }
 
 test "whatever the shape, a pin takes about as few flips as building the mesh" (seed: u32) {
-  var rng = random.new(seed), points = outline(2500, edit rng)
-  rng.shuffle(edit points)
-  var mesh = triangulate(points)
-  pin_cheaply(edit mesh, points.size, 0, 1)
+  var rng = random.new(seed), mesh = Triangulation.new()
+  points = outline(2500, edit rng)
+  vertices = List.filled_by(points.size, i => Vertex(u32(i)))
+  for i, point in points { mesh.graph.place(vertices[i], point) }
+  mesh.build(vertices, [])
+  pin_cheaply(
+    edit mesh,
+    points.size,
+    vertices[rng.below(points.size)],
+    vertices[rng.below(points.size)],
+  )
 }
