@@ -78,6 +78,8 @@ pub fn Triangulation.pin(edit self, a: Vertex, b: Vertex, pins: [Pin]) {
   while vertex != to {
     var crossed = List<Edge>()
     reached = @next_stop(vertex, to, edge => crossed.push(edge))
+
+    // allow(may-not-terminate): a plan lacks the corners on the pin's other side, so it's smaller.
     if not crossed.is_empty() { suspects.append(@cut_through(crossed, vertex, reached)) }
     @holders.get_or_insert(@edge_between(vertex, reached).undirected(), []).extend(pins)
     vertex = reached
@@ -182,7 +184,7 @@ fn Triangulation.fill_side(edit self, path: [Edge]) -> List<Edge> {
 }
 
 // The half-edges of a triangulation of just a path's corners, in which the path is pinned. Those
-// inside its hole need no flips. Laying those pins may take plans too, each with fewer corners.
+// inside its hole need no flips. The pins matter where the path hides its corners from each other.
 fn Triangulation.plan_side(self, path: [Edge]) -> Set<(Point, Point)> {
   var plan = Triangulation.new(@patience), corners = Map<Point, Vertex>()
   for position in [@graph.start(path[0])] + path.map(edge => @graph.end(edge)) {
