@@ -156,6 +156,10 @@ pub fn Mesh.insert_all(edit self, take points: List<(Point, T)>) -> List<PointId
     @entries[ids[i]] = Entry { position, vertex: vertices[i], value }
   }
 
+  prove every id: PointId {
+    if (old @entries).has(id) { @place(id) == (old self).place(id) }
+  }
+
   ids
 }
 
