@@ -29,8 +29,8 @@
 - Pinning two points twice makes one pin. An edge that several pins overlap stays pinned until the
   last of them goes.
 - A move is judged by where the point ends up, so it may jump over a pin.
-- Cells that only touch at a corner aren't neighbours, so a cell has no sides of zero length. Cells
-  that share a corner round it alike.
+- Cells that only touch at a corner aren't neighbours. Any longer side is kept, though its ends may
+  round to the same corner. Cells that share a corner round it alike.
 - Of points that are equally near, `nearest` gives the least position, and then the oldest point.
 - On the hull's boundary, or along a chain, interpolation is linear between an edge's ends. Outside
   the hull it gives nothing.

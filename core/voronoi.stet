@@ -5,7 +5,8 @@ import ./geometry { Point, circle_depth, squared_distance }
 import ./graph { Edge, Graph, Vertex }
 
 // A piece of the perpendicular bisector of a cell's site and its neighbour, with the cell on its
-// left. It has no start if it comes from infinity, and no end if it goes there.
+// left. It has no start if it comes from infinity, and no end if it goes there. The ends of a very
+// short one may round alike, so take its direction from the two sites.
 pub data Side { neighbour: Point, start: Corner?, end: Corner? }
 
 // The part of the plane that's no further from a site than from any other. Its sides run

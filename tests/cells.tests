@@ -17,6 +17,14 @@ test "the middle of a grid has a square cell, with no sides for its diagonal nei
   })
 }
 
+test "a side is kept even if it's so short that its ends round to the same corner" {
+  neighbour = at(0, -999_999_999)
+  mesh = mesh_of([at(999_999_998, 0), at(0, 0), neighbour, at(999_999_999, -999_999_998)])
+  cell = try mesh.cell(mesh.ids()[0])
+  side = try cell.sides.first_where(side => side.neighbour == neighbour)
+  expect side.start is not none and side.start == side.end
+}
+
 test "a cell on the hull comes from infinity and goes back there" {
   mesh = mesh_of([at(0, 0), at(4, 0), at(0, 2)])
   cell = try mesh.cell(mesh.ids()[0])
