@@ -8,6 +8,13 @@
   interpolation splits the vertex's weight equally among them.
 - **What becomes of a pin when its point is moved or removed?** A pin joins two points, and not two
   positions. It follows a point that moves, and goes with a point that's removed.
+- **How local does an edit have to be?** SPEC.md says "usually". These three are right but slow, and
+  each would take a new method or call to mend.
+  - Moving a point that has k pins takes k² steps: 8 ms for 1,000 pins, and 3 to 6 s for 20,000.
+  - Moving or removing a point that has k edges can take k² flips, until a rebuild takes over. Among
+    a million points, that's 0.1 s for 5,000 edges and 6 s for 50,000.
+  - Removing a grid row by row, or an outline in order, changes many edges each time: 4 s for an
+    oval of 25,000 points. There's no `remove_all` to match `insert_all`.
 
 ## Rules that must always hold
 1. My triangles cover the convex hull of my points, with no gap and no overlap. If the points are
@@ -23,7 +30,7 @@
 
 ## Other rules
 - A mesh never reuses an id. With an id that it doesn't have, `move` and `pin` are refused, and the
-  other calls find nothing.
+  other calls find nothing. An id from another mesh isn't noticed, and may name a different point.
 - A point can't be pinned to itself. Two repeats can be pinned, and the pin holds no edge until one
   of them moves.
 - Pinning two points twice makes one pin. An edge that several pins overlap stays pinned until the

@@ -69,11 +69,12 @@ With a million scattered points, on one core, a point takes about 1 µs in `inse
 insert by itself, 5 µs to interpolate, and 14 µs to move once there's a pin. The first pin copies
 the triangulation, and from then on each edit updates both.
 
-An edit costs more if it changes many edges, or is beside a vertex that has many edges.
-Inserting a grid row by row changes a row of edges each time, which `insert_all` avoids. A removal
-or an unpinning that has taken as long as building the mesh again does that instead. A long pin
-takes about as long as building a mesh of the points beside it. test/scale.stet times each call on
-large meshes, including a grid, a chain and a wheel.
+An edit costs more if it changes many edges, or is beside a vertex that has many edges. Inserting a
+grid row by row changes a row of edges each time, which `insert_all` avoids. A removal or an
+unpinning that has taken as long as building the mesh again does that instead. A long pin takes
+about as long as building a mesh of the points beside it. Moving a point that has k pins takes about
+k² steps. test/scale.stet times each call on large meshes, including a grid, a chain, a wheel and
+piles of repeats.
 
 ## What's proved
 
@@ -87,7 +88,8 @@ The proofs are about calls that return. That edits and queries do is only tested
 - Before it's rounded, the corner that's worked out for three points is equally far from them.
 
 **Points and pins.** These are proved for meshes of Int, F64 and Text. For a type of your own, put a
-claim on your function that calls the mesh, and they're proved again for it.
+claim on your function that calls the mesh, and they're proved again for it. They're about the
+mesh's record of its points and pins. That the triangles follow that record is only tested.
 - `insert` and `insert_all` store each point under an id that has never been used, `move` puts the
   point where you asked with its value, and `remove` returns its value. No edit changes another
   point's position or value. For F64, it's also proved that a removed point never comes back.
@@ -115,16 +117,18 @@ the flips, and suppose that they start from counterclockwise triangles that are 
 That the mesh as a whole is right is tested and not proved. No proof covers finding a position,
 cutting and filling triangles, choosing the edges to flip after an insert, a pinning or a removal,
 or a rebuild. So it's only tested that the triangles cover the hull, that each pin is made of edges,
-that every edit ends Delaunay, and that the order of edits leaves no trace. The same goes for cells,
-areas, nearest points and weights.
+that every edit ends Delaunay, and that the order of edits leaves no trace. The same goes for
+`points_at`, `edges`, cells, areas, nearest points and weights, and that `triangles` misses none.
 
 - Random edits are made on grids, lines, circles, slivers and the ends of the range. After each one,
   the mesh and any refusal are compared with a plain model, and cells, nearest points and weights
-  with exact brute force. The same runs are made on a mesh that rebuilds at every chance.
+  with exact brute force. The same runs are made on a mesh that treats every edit as a large one,
+  and so rebuilds at every chance.
 - Every single edit is tried on every set of points in a 3 by 3 grid, with no pin and with each one.
-- Tests check that a rebuild happens on the large inputs that need it, and not on small ones, and
-  count the flips that a pin takes across random outlines. test/scale.stet fails if a job on 100,000
-  points takes over 200 µs a point.
+- Tests check that a rebuild happens on the large inputs that need it, and not on small ones. Others
+  count a pin's work across random outlines, and beside a vertex that has many edges.
+- test/scale.stet fails if a job on a large mesh takes over 200 µs a point, or one on half a million
+  repeats takes over 12 µs.
 
 ## What's checked at run time
 
