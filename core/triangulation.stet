@@ -98,10 +98,9 @@ pub fn Triangulation.unpin(edit self, a: Vertex, b: Vertex, pin: Pin) {
   (from, to) = @quieter_first(a, b)
   var vertex = from, suspects = List<Edge>()
   while vertex != to {
-    invariant identical(@graph, old @graph)
-    invariant every edge, _ in @holders { (old @holders).has(edge) }
-    invariant every edge in suspects { (old @holders).has(edge) }
+    // Only a released edge can be out of place, and each of those is a suspect.
     invariant every edge, _ in old @holders { @holders.has(edge) or suspects.has(edge) }
+    invariant every edge, _ in @holders { (old @holders).has(edge) }
     invariant every edge: Edge {
       every other: Pin {
         if other != pin { @holds(other, edge) == (old self).holds(other, edge) }

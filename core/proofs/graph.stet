@@ -58,7 +58,7 @@ pub proof fn a_flawed_edge_is_a_diagonal(graph: Graph, edge: Edge) {
 
   // The two far corners differ as well, since a flip would put them in one triangle.
   geometry.a_flip_settles_its_edge(a, b, left, right)
-  geometry.every_corner_turns_left(right, left, a)
+  geometry.every_corner_turns_left(right, left, a)  // This is that triangle.
 }
 
 // The six half-edges around a flip have triangles before and after it, and its own edge is mended.
