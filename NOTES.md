@@ -1,20 +1,7 @@
 # Notes
 
 ## Open questions
-- **May two pins cross where there's a point?** SPEC.md doesn't say. They may not, so whether a pin
-  is accepted never depends on the other points, and removing a point is never refused. To make a
-  junction, pin each arm to the point in the middle.
-- **Which value does a shared vertex have?** Every repeat keeps its own id and value, and
-  interpolation splits the vertex's weight equally among them.
-- **What becomes of a pin when its point is moved or removed?** A pin joins two points, and not two
-  positions. It follows a point that moves, and goes with a point that's removed.
-- **How local does an edit have to be?** SPEC.md says "usually". These three are right but slow, and
-  each would take a new method or call to mend.
-  - Moving a point that has k pins takes k² steps: 8 ms for 1,000 pins, and 3 to 6 s for 20,000.
-  - Moving or removing a point that has k edges can take k² flips, until a rebuild takes over. Among
-    a million points, that's 0.1 s for 5,000 edges and 6 s for 50,000.
-  - Removing a grid row by row, or an outline in order, changes many edges each time: 4 s for an
-    oval of 25,000 points. There's no `remove_all` to match `insert_all`.
+None.
 
 ## Rules that must always hold
 1. My triangles cover the convex hull of my points, with no gap and no overlap. If the points are
@@ -27,6 +14,12 @@
 6. A point's cell is the area nearest to it, and interpolation weighs the natural neighbours by
    area. Pins change neither.
 7. Rounding never decides which side of a line or a circle a point is on.
+8. Spots, sections and contours describe one surface, that of the listed triangles and edges.
+   Rounding never decides what a position is on, which stations there are or their order, or whether
+   a vertex is high.
+9. No contour stops inside the hull, and no piece is missing or given twice.
+10. The same points, heights and pins give me identical sections and contours, in the same order,
+    whatever edits led to them.
 
 ## Other rules
 - A mesh never reuses an id. With an id that it doesn't have, `move` and `pin` are refused, and the
@@ -41,3 +34,10 @@
 - Of points that are equally near, `nearest` gives the least position, and then the oldest point.
 - On the hull's boundary, or along a chain, interpolation is linear between an edge's ends. Outside
   the hull it gives nothing.
+- A shared vertex's weight is split equally among its repeats, in interpolation and in a spot.
+- A station at a vertex is on a pinned edge if any pinned edge ends there. A pin between two repeats
+  holds no edge, so it doesn't count.
+- Stations at distinct places are all kept, even if they round alike. Their distances never fall.
+- Contours that meet at a vertex aren't joined there. Successive corners at one vertex count once,
+  and a line that's left with one corner is dropped. So a peak that's just on the level has no line,
+  and a level crest has one along each side, which close into one line if it's inside the hull.
