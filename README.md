@@ -59,7 +59,8 @@ demo/main.stet is a larger program, which prints a picture of a surveyed hill as
   a small unit. Millimetres span 2,000 km. `Point.of(x, y)` returns none if a number is out of
   range, while `Point { x, y }` panics. Cell corners and weights are F64s.
 - **Pins** may touch, overlap and pass through points, which cut them into several edges. They may
-  not cross, even where there's a point. Cells, `nearest` and interpolation ignore them.
+  not cross, even where there's a point, so to make a junction, pin each arm to the point in the
+  middle. Cells, `nearest` and interpolation ignore them.
 - **Ties.** If two triangles share a circle, their common edge is the diagonal from the least of the
   four points, by x and then y.
 
@@ -72,9 +73,15 @@ the triangulation, and from then on each edit updates both.
 An edit costs more if it changes many edges, or is beside a vertex that has many edges. Inserting a
 grid row by row changes a row of edges each time, which `insert_all` avoids. A removal or an
 unpinning that has taken as long as building the mesh again does that instead. A long pin takes
-about as long as building a mesh of the points beside it. Moving a point that has k pins takes about
-k² steps. test/scale.stet times each call on large meshes, including a grid, a chain, a wheel and
-piles of repeats.
+about as long as building a mesh of the points beside it. test/scale.stet times each call on large
+meshes, including a grid, a chain, a wheel and piles of repeats.
+
+**Three edits are slow.**
+- Moving a point that has k pins takes k² steps: 8 ms for 1,000 pins, and 3 to 6 s for 20,000.
+- Moving or removing a point that has k edges can take k² flips, until a rebuild takes over. Among a
+  million points, that's 0.1 s for 5,000 edges and 6 s for 50,000.
+- Removing a grid row by row, or an outline in order, changes many edges each time: 4 s for an oval
+  of 25,000 points.
 
 ## What's proved
 
