@@ -7,8 +7,10 @@ import ./core/geometry { crosses, segments_cross, turns_left }
 import ./core/graph { Vertex }
 import ./core/sibson
 import ./core/sites { Sites }
+import ./core/surface
 import ./core/triangulation { Triangulation }
 import ./core/voronoi
+import ./core/walk
 
 // Coordinates are whole numbers, from -max_coordinate to max_coordinate.
 pub const max_coordinate = geometry.max_coordinate
@@ -39,6 +41,13 @@ pub data Weight { id: PointId, weight: F64 }
 
 // The same, with the point's value, which is borrowed from the mesh.
 pub data Share<T> { value: read T, weight: F64 }
+
+// A piece of the mesh, as `edges` and `triangles` list it.
+pub type Feature = vertex(Point) | edge(Edge) | triangle(Triangle)
+
+// The smallest feature that a position is on, and the linear weights of that feature's points. They
+// follow the order of its corners, and then of age.
+pub data Spot { on: Feature, weights: List<Weight> }
 
 // Why an edit was refused. A refused edit changes nothing.
 pub type Refusal =
@@ -374,13 +383,7 @@ pub fn Mesh.nearest(self, position: Point) -> PointId? {
 // there are none.
 pub fn Mesh.weights(self, position: Point) -> List<Weight> {
   near = @sites.near(position) else return []
-  var weights = List<Weight>()
-  for (vertex, weight) in sibson.weights(@plain.graph, near, position) {
-    ids = @sites.points(vertex)
-    for id in ids { weights.push(Weight { id, weight: weight / F64(ids.size) }) }
-  }
-
-  weights
+  @split_among_repeats(sibson.weights(@plain.graph, near, position))
 }
 
 // Has `blend` combine the values of a position's natural neighbours, of which there's at least one.
@@ -390,8 +393,58 @@ pub fn Mesh.interpolate<T: Owned, R: Owned, E>(
   position: Point,
   blend: fn([Share<T>]) -> R fails E,
 ) -> R? fails E {
+  @blend_by(@weights(position), blend)
+}
+
+// Where a position is on the surface, which is the mesh with its pins, flat across each triangle.
+// The weights are positive and add up to 1, apart from rounding, and repeats split their vertex's
+// equally. Outside the convex hull it's none.
+pub fn Mesh.spot(self, position: Point) -> Spot? {
+  mesh = @shown().graph
+  location = walk.locate(mesh, try @sites.near(position), position)
+  mix = surface.mix_at(mesh, location, position)
+  corners = mix.map(part => mesh.position(part.vertex))
+  on: Feature = match location {
+    :outside(_) | :apart(_) => return none
+    :vertex(_) => :vertex(position)
+    :edge(edge) => {
+      :edge(Edge { from: corners[0], to: corners[1], is_pinned: @shown().is_pinned(edge) })
+    }
+    :triangle(_) => :triangle(Triangle { a: corners[0], b: corners[1], c: corners[2] })
+  }
+
+  total = F64(mix.sum(part => part.amount))
+  weights = mix.map(part => (part.vertex, F64(part.amount) / total))
+  Spot { on, weights: @split_among_repeats(weights) }
+}
+
+// Has `blend` combine values by the weights of a position's spot, of which there's at least one.
+// Outside the convex hull it isn't called, and the result is none.
+pub fn Mesh.blend_spot<T: Owned, R: Owned, E>(
+  self,
+  position: Point,
+  blend: fn([Share<T>]) -> R fails E,
+) -> R? fails E {
+  @blend_by((try @spot(position)).weights, blend)
+}
+
+fn Mesh.split_among_repeats(self, by_vertex: [(Vertex, F64)]) -> List<Weight> {
+  var weights = List<Weight>()
+  for (vertex, weight) in by_vertex {
+    ids = @sites.points(vertex)
+    for id in ids { weights.push(Weight { id, weight: weight / F64(ids.size) }) }
+  }
+
+  weights
+}
+
+fn Mesh.blend_by<T: Owned, R: Owned, E>(
+  self,
+  weights: [Weight],
+  blend: fn([Share<T>]) -> R fails E,
+) -> R? fails E {
   var shares = List<Share<T>>()
-  for part in @weights(position) {
+  for part in weights {
     shares.push(Share { value: @entries[part.id].value, weight: part.weight })
   }
 

@@ -7,6 +7,7 @@ import ./layouts { Layout }
 import ./neighbours { expect_cells, expect_nearest }
 import ./rules { at, cross, expect_sound }
 import ./shares { expect_weights }
+import ./spots { expect_spot }
 
 data Mark { id: PointId, position: Point, value: Int }
 
@@ -123,6 +124,11 @@ fn Pair.expect_neighbours(self, goal: Point) {
   expect_weights(@mesh, positions, goal)
 }
 
+// These are judged by the listed triangles and edges, which `expect_agreement` has checked.
+fn Pair.expect_surface(self, layout: Layout, edit rng: Rng) {
+  expect_spot(@mesh, layout.pick(edit rng))
+}
+
 // A new mesh of the same points in a random order, with each pin added as soon as it can be.
 fn Model.build(self, edit rng: Rng) -> Mesh<Int> {
   var mesh = Mesh<Int>.new(), marks = copy @marks, ids = Map<PointId, PointId>()
@@ -146,6 +152,7 @@ pub fn expect_edits_agree(take empty: Mesh<Int>, layout: Layout, seed: u32) {
     pair.edit_at_random(layout, size, edit rng)
     pair.expect_agreement()
     pair.expect_neighbours(layout.pick(edit rng))
+    pair.expect_surface(layout, edit rng)
   }
 
   rebuilt = pair.model.build(edit rng)

@@ -1,0 +1,48 @@
+// The surface is flat across each triangle and straight along each edge. So each place on it is an
+// exact mix of up to three vertices, which is rounded only when it's handed to the user.
+
+import ./geometry { Point, twice_area }
+import ./graph { Graph, Vertex }
+import ./walk { Location }
+
+// A vertex's weight in a mix is its amount divided by the sum of the amounts.
+pub data Part { vertex: Vertex, amount: Int }
+
+// The mix for a position that has been located, which is empty outside the hull. It runs
+// counterclockwise from the least vertex, so that sums round alike however the graph was built.
+pub fn mix_at(graph: Graph, location: Location, position: Point) -> List<Part> {
+  parts: List<Part> = match location {
+    :outside(_) | :apart(_) => return []
+    :vertex(vertex) => [Part { vertex, amount: 1 }]
+    :edge(edge) => {
+      (first, second) = edge_amounts(graph.start(edge), graph.end(edge), position)
+      [
+        Part { vertex: graph.origin(edge), amount: first },
+        Part { vertex: graph.target(edge), amount: second },
+      ]
+    }
+    :triangle(edge) => {
+      (first, second, third) =
+        triangle_amounts(graph.start(edge), graph.end(edge), graph.apex(edge), position)
+      [
+        Part { vertex: graph.origin(edge), amount: first },
+        Part { vertex: graph.target(edge), amount: second },
+        Part { vertex: graph.target(graph.next(edge)), amount: third },
+      ]
+    }
+  }
+
+  least = parts.find_min_by(part => graph.position(part.vertex)) else panic("there's a part")
+  parts[least..] + parts[..least]
+}
+
+fn edge_amounts(a: Point, b: Point, position: Point) -> (Int, Int) {
+  (span(position, b), span(a, position))
+}
+
+// Along one line, this is in proportion to the distance.
+fn span(a: Point, b: Point) -> Int { (a.x - b.x).abs() + (a.y - b.y).abs() }
+
+fn triangle_amounts(a: Point, b: Point, c: Point, position: Point) -> (Int, Int, Int) {
+  (twice_area(b, c, position), twice_area(c, a, position), twice_area(a, b, position))
+}
