@@ -3,8 +3,10 @@
 pub module
 
 import ./core/borders
+import ./core/contours
 import ./core/geometry { crosses, segments_cross, turns_left }
 import ./core/graph { Vertex }
+import ./core/heights { Mean }
 import ./core/sibson
 import ./core/sites { Sites }
 import ./core/surface
@@ -48,6 +50,11 @@ pub type Feature = vertex(Point) | edge(Edge) | triangle(Triangle)
 // The smallest feature that a position is on, and the linear weights of that feature's points. They
 // follow the order of its corners, and then of age.
 pub data Spot { on: Feature, weights: List<Weight> }
+
+// Heights and levels are whole numbers, in the same range as coordinates.
+pub type Height = heights.Height
+
+pub type Contour = contours.Contour
 
 // Why an edit was refused. A refused edit changes nothing.
 pub type Refusal =
@@ -426,6 +433,26 @@ pub fn Mesh.blend_spot<T: Owned, R: Owned, E>(
   blend: fn([Share<T>]) -> R fails E,
 ) -> R? fails E {
   @blend_by((try @spot(position)).weights, blend)
+}
+
+// The surface's lines at each level, in the order asked. A vertex that's at or above a level is
+// high, and a line has a corner on each edge between a high vertex and a low one. The lines' order
+// doesn't depend on how the mesh was built. Each call reads the whole mesh once, so ask for all
+// your levels together.
+pub fn Mesh.contours<T: Owned, E>(
+  self,
+  levels: [Height],
+  height_of: fn(T) -> Height fails E,
+) -> List<List<Contour>> fails E {
+  contours.trace(@shown().graph, @sites.vertices(), levels, vertex => @height(vertex, height_of))
+}
+
+fn Mesh.height<T: Owned, E>(self, vertex: Vertex, height_of: fn(T) -> Height fails E) -> Mean
+    fails E {
+  ids = @sites.points(vertex)
+  var sum = 0
+  for id in ids { sum += height_of(@entries[id].value) }
+  Mean { sum, count: ids.size }
 }
 
 fn Mesh.split_among_repeats(self, by_vertex: [(Vertex, F64)]) -> List<Weight> {

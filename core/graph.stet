@@ -48,6 +48,9 @@ pub fn Graph.joined_vertices(self) -> List<Vertex> {
 // The number of edges that there's memory for.
 pub fn Graph.capacity(self) -> Int { @links.size / 2 }
 
+// Every vertex's number is less than this.
+pub fn Graph.vertex_capacity(self) -> Int { @nodes.size }
+
 // One of the edges that leave a vertex.
 pub fn Graph.edge_from(self, vertex: Vertex) -> Edge? { @nodes[u32(vertex)].edge }
 

@@ -2,6 +2,7 @@
 
 import delaunay { Mesh, Point, max_coordinate }
 import random { Rng }
+import ./fractions { Fraction }
 import ./layouts { Layout, add_pins }
 import ./rules { at }
 
@@ -54,4 +55,9 @@ pub fn random_ground(layout: Layout, edit rng: Rng) -> Mesh<Int> {
 
 pub fn positions_of(mesh: Mesh<Int>) -> List<Point> {
   mesh.ids().filter_map(id => mesh.position(id))
+}
+
+pub fn exact_height(mesh: Mesh<Int>, vertex: Point) -> Fraction {
+  ids = mesh.points_at(vertex)
+  Fraction(ids.sum(id => mesh.value(id) else panic("it was listed")), ids.size)
 }

@@ -1,8 +1,9 @@
 // Makes random edits to both a mesh and plain lists of its points and pins, and compares them after
 // each one.
 
-import delaunay { Mesh, Point, PointId, Refusal }
+import delaunay { Height, Mesh, Point, PointId, Refusal }
 import random { Rng }
+import ./contours { expect_contours }
 import ./layouts { Layout }
 import ./neighbours { expect_cells, expect_nearest }
 import ./rules { at, cross, expect_sound }
@@ -127,6 +128,7 @@ fn Pair.expect_neighbours(self, goal: Point) {
 // These are judged by the listed triangles and edges, which `expect_agreement` has checked.
 fn Pair.expect_surface(self, layout: Layout, edit rng: Rng) {
   expect_spot(@mesh, layout.pick(edit rng))
+  expect_contours(@mesh, [rng.below(1000)])
 }
 
 // A new mesh of the same points in a random order, with each pin added as soon as it can be.
@@ -157,6 +159,9 @@ pub fn expect_edits_agree(take empty: Mesh<Int>, layout: Layout, seed: u32) {
 
   rebuilt = pair.model.build(edit rng)
   expect rebuilt.triangles() == pair.mesh.triangles() and rebuilt.edges() == pair.mesh.edges()
+
+  levels: List<Height> = [1, 250, 500, 750]
+  expect rebuilt.contours(levels, value => value) == pair.mesh.contours(levels, value => value)
 }
 
 test "any edits keep the rules, and their order leaves no trace" (layout: Layout, seed: u32) {

@@ -1,0 +1,41 @@
+// The heights of vertices, which are exact fractions until an answer is rounded.
+
+import ./borders { Corner }
+import ./geometry { Coordinate, Point }
+
+pub type Height = Coordinate
+
+// A vertex's height, which is the mean of its points' heights.
+pub data Mean { sum: Int, count: Int } where count > 0
+
+// Whether a vertex is high, which is to say at or above a level.
+pub fn Mean.reaches(self, level: Height) -> Bool { @excess(level) >= 0 }
+
+// At how many of some sorted levels a vertex is high.
+pub fn Mean.levels_reached(self, rising: [Height]) -> Int {
+  rising.partition_point(level => @reaches(level))
+}
+
+pub fn Mean.is_at(self, level: Height) -> Bool { @excess(level) == 0 }
+
+// How far a vertex is above a level, times its count.
+fn Mean.excess(self, level: Height) -> i128 { i128(@sum) - i128(level) * @count }
+
+// Where an edge reaches a level, given the heights of its high and low ends.
+pub fn corner_at(level: Height, top: Point, high: Mean, bottom: Point, low: Mean) -> Corner {
+  (of_top, of_bottom) = level_amounts(level, high, low)
+  Corner {
+    x: ratio(of_top * top.x + of_bottom * bottom.x, of_top + of_bottom),
+    y: ratio(of_top * top.y + of_bottom * bottom.y, of_top + of_bottom),
+  }
+}
+
+// The amounts in which two heights mix to make a level that's between them.
+fn level_amounts(level: Height, high: Mean, low: Mean) -> (i128, i128) {
+  (-low.excess(level) * high.count, high.excess(level) * low.count)
+}
+
+// Dividing before converting keeps a whole number exact.
+fn ratio(numerator: i128, denominator: i128) -> F64 {
+  F64(numerator / denominator) + F64(numerator % denominator) / F64(denominator)
+}

@@ -1,0 +1,200 @@
+import delaunay { Contour, Corner, Height, Mesh, Point, max_coordinate }
+import random
+import ./fractions { Fraction, is_close }
+import ./grounds {
+  chain, exact_height, ground, pick_height, random_ground, ridge, square, unpinned_ridge,
+}
+import ./layouts { Layout }
+import ./rules { at }
+
+// An edge that a level crosses.
+data Slope { high: Point, low: Point }
+
+// Cuts a piece from each listed triangle, and joins the pieces that share an edge.
+fn plain_lines(mesh: Mesh<Int>, level: Int) -> List<Contour> {
+  var pieces = Map<Slope, Slope>()
+  for t in mesh.triangles() {
+    highs = [t.a, t.b, t.c].filter(v => exact_height(mesh, v).sub(Fraction(level)).sign() >= 0)
+
+    // A piece runs counterclockwise around a lone high corner, and clockwise around a lone low one.
+    for (a, b, c) in [(t.a, t.b, t.c), (t.b, t.c, t.a), (t.c, t.a, t.b)] {
+      if highs == [a] {
+        pieces[Slope { high: a, low: b }] = Slope { high: a, low: c }
+      }
+
+      if highs.size == 2 and not highs.has(a) {
+        pieces[Slope { high: c, low: a }] = Slope { high: b, low: a }
+      }
+    }
+  }
+
+  var lines = List<Contour>()
+  entrances = pieces.keys().filter(slope => not pieces.values().has(slope))
+  for first in entrances + pieces.keys() {
+    var slopes: List<Slope> = [first]
+    while pieces.swap_remove(slopes[slopes.size - 1]) is some(next) { slopes.push(next) }
+    is_closed = not entrances.has(first)
+
+    var places = slopes.map(slope => place_on(mesh, slope, level))
+    places.dedup()
+    if is_closed { _ = places.pop() }
+    if places.size > 1 {
+      lines.push(Contour { corners: places.map(place => rounded(mesh, place, level)), is_closed })
+    }
+  }
+
+  lines
+}
+
+type Place = vertex(Point) | inside(Slope)
+
+fn place_on(mesh: Mesh<Int>, slope: Slope, level: Int) -> Place {
+  is_on_level = exact_height(mesh, slope.high).sub(Fraction(level)).sign() == 0
+  if is_on_level { :vertex(slope.high) } else { :inside(slope) }
+}
+
+fn rounded(mesh: Mesh<Int>, place: Place, level: Int) -> Corner {
+  match place {
+    :vertex(point) => Corner { x: F64(point.x), y: F64(point.y) }
+    :inside(Slope { high, low }) => {
+      foot = exact_height(mesh, low)
+      part = Fraction(level).sub(foot).div(exact_height(mesh, high).sub(foot))
+      Corner {
+        x: part.of_way(Fraction(low.x), Fraction(high.x)).rounded(),
+        y: part.of_way(Fraction(low.y), Fraction(high.y)).rounded(),
+      }
+    }
+  }
+}
+
+// A closed line may start anywhere.
+fn is_same_line(found: Contour, wanted: Contour) -> Bool {
+  count = wanted.corners.size
+  if found.is_closed != wanted.is_closed or found.corners.size != count { return false }
+  steps = List.filled_by(count, i => i)
+  steps.first_items(if wanted.is_closed { count } else { 1 }).any(shift => steps.all(i => {
+    (a, b) = (found.corners[(i + shift) % count], wanted.corners[i])
+    is_close(a.x, b.x) and is_close(a.y, b.y)
+  }))
+}
+
+fn expect_lines(take found: List<Contour>, wanted: [Contour]) {
+  expect found.size == wanted.size
+  for line in wanted {
+    _ = found.remove(
+      found.find_where(other => is_same_line(other, line)) else panic("{line} isn't in {found}")
+    )
+  }
+}
+
+pub fn expect_contours(mesh: Mesh<Int>, levels: [Height]) {
+  found = mesh.contours(levels, value => value)
+  expect found.size == levels.size
+  for i, level in levels { expect_lines(found[i], plain_lines(mesh, level)) }
+}
+
+fn lines_at(mesh: Mesh<Int>, level: Height) -> List<Contour> {
+  mesh.contours([level], value => value)[0]
+}
+
+fn open(corners: [(F64, F64)]) -> Contour {
+  Contour { corners: corners.map(((x, y)) => Corner { x, y }), is_closed: false }
+}
+
+fn closed(corners: [(F64, F64)]) -> Contour { Contour { ..open(corners), is_closed: true } }
+
+test "the ridge has a line on each side, even at its crest" {
+  expect_lines(lines_at(ridge(), 30), [
+    open([(20.0, 5.0), (60.0, 5.0)]),
+    open([(160.0 / 3.0, 50.0 / 3.0), (80.0 / 3.0, 50.0 / 3.0)]),
+  ])
+
+  expect_lines(lines_at(ridge(), 50), [
+    open([(0.0, 10.0), (80.0, 10.0)]),
+    open([(80.0, 10.0), (0.0, 10.0)]),
+  ])
+}
+
+test "once the ridge is unpinned, its lines run across it" {
+  expect_lines(lines_at(unpinned_ridge(), 30), [
+    open([(20.0, 5.0), (80.0 / 3.0, 50.0 / 3.0)]),
+    open([(160.0 / 3.0, 50.0 / 3.0), (60.0, 5.0)]),
+  ])
+
+  expect lines_at(unpinned_ridge(), 50).is_empty()
+}
+
+test "a peak's lines come in the order asked, and a pit's run clockwise" {
+  found = square([100]).contours([100, 50, 0, 50], value => value)
+  expect found.size == 4 and found[0].is_empty() and found[2].is_empty() and found[1] == found[3]
+  expect_lines(found[1], [closed([(5.0, 5.0), (15.0, 5.0), (15.0, 15.0), (5.0, 15.0)])])
+
+  rim = closed([(0.0, 0.0), (0.0, 20.0), (20.0, 20.0), (20.0, 0.0)])
+  expect_lines(lines_at(square([-100]), 0), [rim])
+}
+
+test "a shared vertex is contoured at the exact mean of its repeats" {
+  mesh = square([2, 3])
+  expect_lines(lines_at(mesh, 2), [closed([(8.0, 8.0), (12.0, 8.0), (12.0, 12.0), (8.0, 12.0)])])
+  expect lines_at(mesh, 3).is_empty()
+}
+
+test "lines that meet at a saddle aren't joined" {
+  mesh = ground([(0, 0, 10), (20, 0, -10), (20, 20, 10), (0, 20, -10), (10, 10, 0)])
+  expect_lines(lines_at(mesh, 0), [
+    open([(10.0, 0.0), (10.0, 10.0), (20.0, 10.0)]),
+    open([(10.0, 20.0), (10.0, 10.0), (0.0, 10.0)]),
+  ])
+}
+
+test "a level crest inside the hull is one closed line of two corners" {
+  var mesh = square([])
+  (west, east) = (mesh.insert(at(5, 10), 7), mesh.insert(at(15, 10), 7))
+  mesh.pin(west, east)
+  expect_lines(lines_at(mesh, 7), [closed([(5.0, 10.0), (15.0, 10.0)])])
+}
+
+test "without triangles there are no lines" {
+  mesh = each(chain(), ground([(1, 1, 5)]), ground([]))
+  expect lines_at(mesh, 5).is_empty() and mesh.contours([], value => value).is_empty()
+}
+
+test "piles of repeats at the ends of the range are contoured exactly" {
+  far = max_coordinate
+  piles = [(-far, -far, far), (far, far - 1, -far), (far, -far, far)]
+  mesh = ground(piles.flat_map(pile => List.filled(20_000, pile)) + [(-far, -far, far - 1)])
+  expect_contours(mesh, [far, far - 1, 0, 1 - far, -far])
+}
+
+unique type Reading { height: Height? }
+data Unread {}
+
+fn read_height(reading: Reading) -> Height { reading.height else fail Unread {} }
+
+test "a height may come from any type of value, and may fail" {
+  var mesh = Mesh<Reading>.new()
+  for corner in [at(0, 0), at(4, 0), at(0, 4)] {
+    _ = mesh.insert(corner, Reading { height: corner.y })
+  }
+
+  expect mesh.contours([2], read_height)[0] == [open([(0.0, 2.0), (2.0, 2.0)])]
+
+  _ = mesh.insert(at(1, 1), Reading { height: none })
+  expect mesh.contours([2], read_height) fails Unread {}
+}
+
+test "contours agree with pieces cut from the listed triangles" (layout: Layout, seed: u32) {
+  var rng = random.new(seed)
+  mesh = random_ground(layout, edit rng)
+  expect_contours(mesh, List.filled_by(8, _ => pick_height(edit rng)))
+}
+
+test "every pattern of low, level and high on a small grid is contoured" {
+  var pattern = each(0..3.pow(9)), mesh = Mesh<Int>.new()
+  for i in 0..9 {
+    _ = mesh.insert(at(i % 3, i / 3), pattern % 3 - 1)
+    pattern /= 3
+  }
+
+  expect_contours(mesh, [0])
+}
