@@ -5,6 +5,7 @@ part triangulation_rules, proofs/triangulation
 
 import ./geometry { Point, should_flip, twice_area }
 import ./graph { Edge, Graph, Vertex }
+import ./hull { Hull }
 import ./sites { PointId, insertion_order }
 import ./walk
 
@@ -18,6 +19,7 @@ pub fn Pin.between(a: PointId, b: PointId) -> Pin { Pin { from: min(a, b), to: m
 
 pub type Triangulation {
   pub readonly graph: Graph,
+  pub readonly hull: Hull,
 
   // The pins along each pinned edge. A pin that passes through vertices holds several edges, and
   // pins that overlap share some.
@@ -29,7 +31,7 @@ pub type Triangulation {
 }
 
 pub fn Triangulation.new(patience: Size = flips_per_rebuilt_edge) -> Triangulation {
-  Triangulation { graph: Graph.new(), holders: Map(), patience }
+  Triangulation { graph: Graph.new(), hull: Hull.new(), holders: Map(), patience }
 }
 
 pub fn Triangulation.is_pinned(self, edge: Edge) -> Bool { @holders.has(edge.undirected()) }
@@ -38,7 +40,8 @@ pub fn Triangulation.is_pinned(self, edge: Edge) -> Bool { @holders.has(edge.und
 pub fn Triangulation.insert(edit self, vertex: Vertex, position: Point, near: Vertex?) {
   @graph.place(vertex, position)
   from = near else return
-  match walk.locate(@graph, from, position) {
+  location = walk.locate(@graph, from, position)
+  match location {
     :vertex(_) => panic("repeats share a vertex")
     :apart(only) => _ = @graph.join(only, vertex)
     :triangle(corner) | :outside(corner) => @fan_out(@graph.extend(corner, vertex).twin())
@@ -50,6 +53,7 @@ pub fn Triangulation.insert(edit self, vertex: Vertex, position: Point, near: Ve
     }
   }
 
+  if location is not :triangle(_) { @hull.add_vertex(@graph, vertex) }
   @restore_around(vertex)
 }
 
@@ -215,6 +219,7 @@ fn Triangulation.path_to(self, first: Edge, end: Vertex) -> List<Edge> {
 // Deletes a vertex's edges, and closes the hole that they leave.
 fn Triangulation.cut_out(edit self, vertex: Vertex, spokes: [Edge]) {
   gap = spokes.find_where(spoke => not @graph.has_triangle(spoke))
+  if gap is not none { @hull.remove_vertex(@graph, spokes) }
 
   // The far sides of its triangles. On the hull they don't form a loop, so start at their one end.
   start = if gap is some(at) { at + 1 } else { 0 }
@@ -226,7 +231,9 @@ fn Triangulation.cut_out(edit self, vertex: Vertex, spokes: [Edge]) {
 
   // The middle of a chain has no triangles, and its two neighbours have to be joined.
   if rim.is_empty() and spokes is [back, forth] {
-    _ = @graph.connect(@graph.after(back), @graph.after(forth))
+    link = @graph.connect(@graph.after(back), @graph.after(forth))
+    @hull.add(@graph, link)
+    @hull.add(@graph, link.twin())
   }
 
   for spoke in spokes { @graph.delete(spoke) }
@@ -237,7 +244,14 @@ fn Triangulation.cut_out(edit self, vertex: Vertex, spokes: [Edge]) {
     @fill_bays(rim, (_, _) => true)
   }
 
-  @restore_or_rebuild(rim + added)
+  changed = rim + added
+  if gap is not none {
+    for edge in changed {
+      if not @graph.has_triangle(edge) { @hull.add(@graph, edge) }
+    }
+  }
+
+  @restore_or_rebuild(changed)
 }
 
 // Triangulates a hole, all of whose rim can be seen from `centre`. Returns the new edges.
@@ -399,6 +413,7 @@ fn Triangulation.rebuild(edit self) {
   vertices = @graph.joined_vertices()
   held = @holders.map((edge, pins) => (@graph.origin(edge), @graph.target(edge), copy pins))
   @graph.delete_all_edges()
+  @hull = Hull.new()
   @holders.clear()
   @build(vertices, held)
 }

@@ -1,0 +1,100 @@
+import ./triangulation { Triangulation }
+
+fn at(x: Int, y: Int) -> Point { Point.of(x, y) else panic("a test's points are in range") }
+
+// Shapes whose hulls have many edges.
+type Shape = row | column | slope | strip | frame | lens
+
+fn Shape.pick(self, size: Int, edit rng: random.Rng) -> Point {
+  (along, sign) = (rng.between(-size, size), 2 * rng.below(2) - 1)
+  match self {
+    :row => at(along, 0)
+    :column => at(0, along)
+    :slope => at(along, Int(rng.chance(0.01)) - along)
+    :strip => at(rng.below(3), along)
+    :frame => if rng.chance(0.5) { at(along, sign * size) } else { at(sign * size, along) }
+    :lens => at(along, sign * (size * size - along * along))
+  }
+}
+
+// Vertex numbers aren't reused, and `vertices` has those that are still there.
+type Plot { mesh: Triangulation, vertices: Map<Point, Vertex> = Map() }
+
+fn Plot.toggle(edit self, position: Point) {
+  if @vertices.swap_remove(position) is some(vertex) { return @mesh.remove(vertex) }
+  vertex = Vertex(u32(@mesh.graph.vertex_capacity()))
+  @mesh.insert(vertex, position, @vertices.values().last())
+  @vertices[position] = vertex
+}
+
+fn outer_edges(graph: Graph) -> List<Edge> {
+  graph.joined_vertices()
+    .flat_map(vertex => graph.spokes(vertex))
+    .filter(edge => not graph.has_triangle(edge))
+}
+
+fn expect_up_to_date(mesh: Triangulation) {
+  outer = outer_edges(mesh.graph).sorted_by(edge => key(mesh.graph, edge))
+  expect mesh.hull.landmarks.values() == outer.filter(edge => is_landmark(mesh.graph, edge))
+  expect if mesh.hull.any_edge is some(edge) { outer.has(edge) } else { outer.is_empty() }
+  for i, edge in outer { expect mesh.graph.after(edge) == outer[(i + 1) % outer.size] }
+}
+
+test "the landmarks follow the hull through edits and rebuilds" (shape: Shape, seed: u32) {
+  var rng = random.new(seed), plot = Plot { mesh: Triangulation.new(patience: each(0, 16)) }
+  for _ in 0..150 {
+    plot.toggle(shape.pick(40, edit rng))
+    expect_up_to_date(plot.mesh)
+  }
+
+  for position in plot.vertices.keys() {
+    plot.toggle(position)
+    expect_up_to_date(plot.mesh)
+  }
+}
+
+test "a line's entrance is the one that a search of the hull finds" (shape: Shape, seed: u32) {
+  var rng = random.new(seed), plot = Plot { mesh: Triangulation.new() }
+  for _ in 0..rng.below(400) { plot.toggle(shape.pick(300, edit rng)) }
+
+  mesh = plot.mesh.graph
+  outer = outer_edges(mesh)
+  for _ in 0..100 {
+    from = shape.pick(300 + rng.below(2), edit rng)
+    to = [shape, Shape.frame][rng.below(2)].pick(300 + rng.below(2), edit rng)
+    if from == to { continue }
+
+    entrances = outer.filter(edge => {
+      twice_area(from, to, mesh.start(edge)) <= 0 <= twice_area(from, to, mesh.end(edge))
+    })
+
+    found = plot.mesh.hull.entrance(mesh, from, to)
+    expect if found is some(edge) { entrances.has(edge) } else { entrances.is_empty() }
+
+    // If the line runs along the hull, it has to be where that starts.
+    edge = found else continue
+    touched = [mesh.start(edge), mesh.end(edge)].first_where(end => twice_area(from, to, end) == 0)
+      else continue
+    in_line = plot.vertices.keys().filter(position => twice_area(from, to, position) == 0).sorted()
+    expect touched == in_line[if from < to { 0 } else { in_line.size - 1 }]
+  }
+}
+
+fn enter_cheaply(mesh: Triangulation, from: Point, to: Point) {
+  tested claim stage.calls.size <= 1000
+
+  _ = mesh.hull.entrance(mesh.graph, from, to)
+}
+
+test "finding an entrance looks at few of a long hull's edges" {
+  shape = each(Shape.row, :column, :frame, :lens)
+  var rng = random.new(1), plot = Plot { mesh: Triangulation.new() }
+  for _ in 0..3000 { plot.toggle(shape.pick(30_000, edit rng)) }
+  for _ in 0..10 {
+    enter_cheaply(
+      plot.mesh,
+      Shape.frame.pick(max_coordinate, edit rng),
+      shape.pick(30_000, edit rng),
+    )
+  }
+}
