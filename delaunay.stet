@@ -7,6 +7,7 @@ import ./core/contours
 import ./core/geometry { crosses, segments_cross, turns_left }
 import ./core/graph { Vertex }
 import ./core/heights { Mean }
+import ./core/section
 import ./core/sibson
 import ./core/sites { Sites }
 import ./core/surface
@@ -54,6 +55,7 @@ pub data Spot { on: Feature, weights: List<Weight> }
 // Heights and levels are whole numbers, in the same range as coordinates.
 pub type Height = heights.Height
 
+pub type Station = section.Station
 pub type Contour = contours.Contour
 
 // Why an edit was refused. A refused edit changes nothing.
@@ -433,6 +435,19 @@ pub fn Mesh.blend_spot<T: Owned, R: Owned, E>(
   blend: fn([Share<T>]) -> R fails E,
 ) -> R? fails E {
   @blend_by((try @spot(position)).weights, blend)
+}
+
+// The surface along a segment, in order from its start. There's one station for each exact place
+// that's an end of the segment, a vertex on it or a crossing of an edge, and isn't outside the
+// hull. A shared vertex has the mean of its repeats' heights.
+pub fn Mesh.section<T: Owned, E>(
+  self,
+  from: Point,
+  to: Point,
+  height_of: fn(T) -> Height fails E,
+) -> List<Station> fails E {
+  near = @sites.near(from) else return []
+  section.stations(@shown(), near, from, to, vertex => @height(vertex, height_of))
 }
 
 // The surface's lines at each level, in the order asked. A vertex that's at or above a level is

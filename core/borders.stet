@@ -81,7 +81,7 @@ pub fn Meeting.rounded(self) -> Corner {
 
 // Dividing before converting gives equal fractions the same float, so cells that share a corner
 // agree on it to the last bit.
-fn quotient(numerator: i128, denominator: i128) -> F64 {
+pub fn quotient(numerator: i128, denominator: i128) -> F64 {
   require 0 < denominator <= 2 * i128(Int.max_value())
 
   scale: i128 = 1 << 62

@@ -21,6 +21,19 @@ pub fn Mean.is_at(self, level: Height) -> Bool { @excess(level) == 0 }
 // How far a vertex is above a level, times its count.
 fn Mean.excess(self, level: Height) -> i128 { i128(@sum) - i128(level) * @count }
 
+// The height of a mix of vertices, given each one's height and amount. Their whole parts are mixed
+// apart from the rest, since a common denominator for three piles of repeats may not fit an i128.
+pub fn mixed(parts: [(Mean, Int)]) -> F64 {
+  var total = 0, whole: i128 = 0, rest = 0.0
+  for (mean, amount) in parts {
+    total += amount
+    whole += i128(amount) * (mean.sum / mean.count)
+    rest += F64(amount) * (F64(mean.sum % mean.count) / F64(mean.count))
+  }
+
+  ratio(whole, total) + rest / F64(total)
+}
+
 // Where an edge reaches a level, given the heights of its high and low ends.
 pub fn corner_at(level: Height, top: Point, high: Mean, bottom: Point, low: Mean) -> Corner {
   (of_top, of_bottom) = level_amounts(level, high, low)

@@ -2,7 +2,7 @@
 // exact mix of up to three vertices, which is rounded only when it's handed to the user.
 
 import ./geometry { Point, twice_area }
-import ./graph { Graph, Vertex }
+import ./graph { Edge, Graph, Vertex }
 import ./walk { Location }
 
 // A vertex's weight in a mix is its amount divided by the sum of the amounts.
@@ -34,6 +34,19 @@ pub fn mix_at(graph: Graph, location: Location, position: Point) -> List<Part> {
 
   least = parts.find_min_by(part => graph.position(part.vertex)) else panic("there's a part")
   parts[least..] + parts[..least]
+}
+
+// The mix where the line through two points crosses an edge that leads from its left to its right.
+pub fn mix_across(graph: Graph, edge: Edge, from: Point, to: Point) -> List<Part> {
+  (first, second) = crossing_amounts(graph.start(edge), graph.end(edge), from, to)
+  [
+    Part { vertex: graph.origin(edge), amount: first },
+    Part { vertex: graph.target(edge), amount: second },
+  ]
+}
+
+fn crossing_amounts(left: Point, right: Point, from: Point, to: Point) -> (Int, Int) {
+  (twice_area(to, from, right), twice_area(from, to, left))
 }
 
 fn edge_amounts(a: Point, b: Point, position: Point) -> (Int, Int) {

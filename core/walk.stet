@@ -50,7 +50,59 @@ pub fn advance(graph: Graph, from: Vertex, goal: Point, on_cross: fn(Edge)) -> L
   }
 }
 
-// Goes on from inside the triangle on the left of `first`, by which the line leaves that triangle.
+// The same as `advance`, along the line from `start`, which needn't be a vertex. The location is
+// that of `start`, or a vertex on the way, or the outside of an edge that the segment reaches.
+pub fn depart(
+  graph: Graph,
+  location: Location,
+  start: Point,
+  goal: Point,
+  on_cross: fn(Edge),
+) -> Location {
+  match location {
+    :vertex(vertex) => advance(graph, vertex, goal, on_cross)
+    :edge(edge) => leave_edge(graph, edge, start, goal, on_cross)
+    :triangle(edge) => leave_triangle(graph, edge, start, goal, on_cross)
+    :outside(edge) => cross_triangles(graph, edge, start, goal, on_cross)
+    :apart(_) => panic("a walk begins at the mesh")
+  }
+}
+
+fn leave_edge(graph: Graph, edge: Edge, start: Point, goal: Point, on_cross: fn(Edge)) -> Location {
+  side = twice_area(graph.start(edge), graph.end(edge), goal)
+  if side == 0 {
+    if is_between(graph.start(edge), goal, graph.end(edge)) { return :edge(edge) }
+    is_forward = is_between(graph.start(edge), start, goal)
+    return :vertex(if is_forward { graph.target(edge) } else { graph.origin(edge) })
+  }
+
+  facing = if side > 0 { edge } else { edge.twin() }
+  if not graph.has_triangle(facing) { return :outside(facing) }
+  leave_triangle(graph, facing, start, goal, on_cross)
+}
+
+// Goes on from the triangle on an edge's left, which the line passes through.
+fn leave_triangle(
+  graph: Graph,
+  edge: Edge,
+  start: Point,
+  goal: Point,
+  on_cross: fn(Edge),
+) -> Location {
+  for ahead in [edge, graph.after(edge), graph.before(edge)] {
+    turn = twice_area(start, goal, graph.end(ahead))
+    if turn < 0 or twice_area(start, goal, graph.start(ahead)) >= 0 { continue }
+    if turn == 0 and not is_between(start, goal, graph.end(ahead)) {
+      return :vertex(graph.target(ahead))
+    }
+
+    return cross_triangles(graph, ahead, start, goal, on_cross)
+  }
+
+  panic("a line that passes through a triangle leaves it")
+}
+
+// Goes on from inside the face on the left of `first`, by which the line leaves that face.
 fn cross_triangles(
   graph: Graph,
   first: Edge,

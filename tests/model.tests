@@ -7,6 +7,7 @@ import ./contours { expect_contours }
 import ./layouts { Layout }
 import ./neighbours { expect_cells, expect_nearest }
 import ./rules { at, cross, expect_sound }
+import ./sections { expect_section }
 import ./shares { expect_weights }
 import ./spots { expect_spot }
 
@@ -128,6 +129,7 @@ fn Pair.expect_neighbours(self, goal: Point) {
 // These are judged by the listed triangles and edges, which `expect_agreement` has checked.
 fn Pair.expect_surface(self, layout: Layout, edit rng: Rng) {
   expect_spot(@mesh, layout.pick(edit rng))
+  expect_section(@mesh, layout.pick(edit rng), layout.pick(edit rng))
   expect_contours(@mesh, [rng.below(1000)])
 }
 
@@ -162,6 +164,10 @@ pub fn expect_edits_agree(take empty: Mesh<Int>, layout: Layout, seed: u32) {
 
   levels: List<Height> = [1, 250, 500, 750]
   expect rebuilt.contours(levels, value => value) == pair.mesh.contours(levels, value => value)
+  for _ in 0..20 {
+    (from, to) = (layout.pick(edit rng), layout.pick(edit rng))
+    expect rebuilt.section(from, to, value => value) == pair.mesh.section(from, to, value => value)
+  }
 }
 
 test "any edits keep the rules, and their order leaves no trace" (layout: Layout, seed: u32) {
