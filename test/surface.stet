@@ -1,0 +1,167 @@
+// Times spots, sections and contours on large meshes, and checks what can be counted. Each time is
+// compared with another, so that a slow machine doesn't matter. Its argument is the number of
+// points.
+
+import delaunay { Corner, Height, Mesh, Point, Share, max_coordinate }
+import math { tau }
+import random
+
+fn at(x: Int, y: Int) -> Point { Point.of(x, y) else panic("the layouts are in range") }
+fn whole(x: F64) -> Int { x.round().to_int() else panic("it's finite") }
+fn mean(shares: [Share<Int>]) -> F64 { shares.sum(share => share.weight * F64(share.value)) }
+
+fn check(is_true: Bool, what: Str) {
+  if not is_true { panic("it isn't true that {what}") }
+}
+
+// The best of three runs, since the machine may be busy.
+fn timed(what: Str, work: fn()) -> Duration {
+  var best = 1h
+  for _ in 0..3 {
+    start = Clock.monotonic()
+    work()
+    best = min(best, Clock.monotonic() - start)
+  }
+
+  Console.print("{what.pad_end(52)}{best.ms()} ms")
+  best
+}
+
+const queries = 20_000
+
+// The rolling ground is a square of this side, in millimetres, with hills up to 50 m high.
+const side = 10_000_000
+
+fn rolling_height(position: Point) -> Int {
+  (x, y) = (F64(position.x) / F64(side), F64(position.y) / F64(side))
+  whole(35_000.0 * (23.0 * x).sin() * (19.0 * y).cos() + 15_000.0 * (41.0 * x + 53.0 * y).sin())
+}
+
+fn rolling_ground(count: Int) -> Mesh<Int> {
+  var rng = random.new(1), mesh = Mesh<Int>.new()
+  positions = [at(0, 0), at(side, 0), at(side, side), at(0, side)]
+    + List.filled_by(count - 4, _ => at(rng.below(side), rng.below(side)))
+  ids = mesh.insert_all(positions.map(position => (position, rolling_height(position))))
+  mesh.pin(ids[0], ids[2]) catch e { panic("{e}") }
+  mesh
+}
+
+fn spots(mesh: Mesh<Int>) {
+  var rng = random.new(2)
+  goals = List.filled_by(queries, _ => at(rng.below(side), rng.below(side)))
+  interpolating = timed("ground: interpolate {queries} times", () => {
+    check(goals.all(goal => mesh.interpolate(goal, mean) is not none), "the square is covered")
+  })
+
+  blending = timed("ground: blend as many spots", () => {
+    check(goals.all(goal => mesh.blend_spot(goal, mean) is not none), "the square is covered")
+  })
+
+  check(blending <= interpolating * 2, "a spot costs about what an interpolation does")
+}
+
+fn is_on_fence(corner: Corner) -> Bool {
+  [corner.x, corner.y].any(coordinate => coordinate == 0.0 or coordinate == F64(side))
+}
+
+fn contours(mesh: Mesh<Int>) {
+  one = timed("ground: contour one level", () => { _ = mesh.contours([0], height => height) })
+  levels = List.filled_by(200, i => Height(500 * i - 50_000))
+  many = timed("ground: contour 200 levels", () => {
+    found = mesh.contours(levels, height => height)
+    check(found[20..180].all(lines => lines.any(line => line.is_closed)), "the hills have rings")
+    for lines in found {
+      for line in lines {
+        ends = [line.corners[0], line.corners[line.corners.size - 1]]
+        check(line.is_closed or ends.all(is_on_fence), "no line stops inside the hull")
+      }
+    }
+  })
+
+  check(many <= one * 20, "the levels share one pass over the mesh")
+}
+
+// Returns the time for short sections that stay inside the hull.
+fn sections(mesh: Mesh<Int>) -> Duration {
+  _ = timed("ground: 100 sections right across", () => {
+    for i in 0..100 {
+      found = mesh.section(at(-side, side / 100 * i), at(2 * side, side / 2), height => height)
+      check(found.count(station => station.is_pinned) == 1, "each crosses the pin once")
+    }
+  })
+
+  step = 2 * side / mesh.size().isqrt()
+  timed("ground: {queries} short sections", () => {
+    var rng = random.new(3)
+    for _ in 0..queries {
+      from = at(rng.below(side - step), rng.below(side))
+      check(
+        mesh.section(from, at(from.x + step, from.y), height => height).size >= 2,
+        "it has ends",
+      )
+    }
+  })
+}
+
+// `section` is given a number below `count`, and takes a section that has few stations.
+fn from_outside(what: Str, count: Int, usual: Duration, section: fn(Int) -> Bool) {
+  taken = timed(what, () => {
+    var rng = random.new(4)
+    for _ in 0..queries {
+      check(section(rng.below(count)), "\"{what}\" has the right stations")
+    }
+  })
+
+  check(taken <= usual * 10, "\"{what}\" costs about what a short section does")
+}
+
+// All of a road's points are on its hull. With one row, it's a chain.
+fn road(count: Int, rows: Int, usual: Duration) {
+  (far, length) = (max_coordinate, count / rows)
+  var mesh = Mesh<Int>.new()
+  _ = mesh.insert_all(List.filled_by(length * rows, i => (at(i / rows * 10, i % rows * 10), 0)))
+  from_outside("road of {rows}: cross it at a slant, from afar", length - 2, usual, i => {
+    found =
+      mesh.section(at(10 * i + 3 - far / 2, -far / 2), at(10 * i + 103, 100), height => height)
+    rows <= found.size <= 4
+  })
+
+  from_outside("road of {rows}: pass beside it", length, usual, i => {
+    mesh.section(at(-far, -1 - i), at(far, -1), height => height).is_empty()
+  })
+
+  from_outside("road of {rows}: stop short of its end", length, usual, i => {
+    mesh.section(at(far, 0), at(10 * length + i, 0), height => height).is_empty()
+  })
+}
+
+fn ring(count: Int, usual: Duration) {
+  radius = F64(max_coordinate / 2)
+  rim = List.filled_by(count, i => {
+    angle = tau * F64(i) / F64(count)
+    at(whole(radius * angle.cos()), whole(radius * angle.sin()))
+  })
+
+  var mesh = Mesh<Int>.new()
+  _ = mesh.insert_all(rim.map(position => (position, 0)))
+  from_outside("ring: graze it", count, usual, i => {
+    Point { x, y } = rim[i]
+    not mesh.section(at(x - y, y + x), at(x + y, y - x), height => height).is_empty()
+  })
+}
+
+fn main() {
+  count = if Env.args() is [arg] {
+    arg.to_int() else panic("give a number of points")
+  } else {
+    500_000
+  }
+
+  mesh = rolling_ground(count)
+  spots(mesh)
+  contours(mesh)
+  usual = sections(mesh)
+  road(count, 1, usual)
+  road(count, 2, usual)
+  ring(count / 5, usual)
+}
