@@ -7,13 +7,13 @@ import ./core/contours
 import ./core/geometry { crosses, segments_cross, turns_left }
 import ./core/graph { Vertex }
 import ./core/heights { Mean }
+import ./core/leaps
 import ./core/section
 import ./core/sibson
 import ./core/sites { Sites }
 import ./core/surface
 import ./core/triangulation { Triangulation }
 import ./core/voronoi
-import ./core/walk
 
 // Coordinates are whole numbers, from -max_coordinate to max_coordinate.
 pub const max_coordinate = geometry.max_coordinate
@@ -410,7 +410,7 @@ pub fn Mesh.interpolate<T: Owned, R: Owned, E>(
 // equally. Outside the convex hull it's none.
 pub fn Mesh.spot(self, position: Point) -> Spot? {
   mesh = @shown().graph
-  location = walk.locate(mesh, try @sites.near(position), position)
+  location = try leaps.locate(mesh, @sites, position)
   mix = surface.mix_at(mesh, location, position)
   corners = mix.map(part => mesh.position(part.vertex))
   on: Feature = match location {
@@ -446,8 +446,7 @@ pub fn Mesh.section<T: Owned, E>(
   to: Point,
   height_of: fn(T) -> Height fails E,
 ) -> List<Station> fails E {
-  near = @sites.near(from) else return []
-  section.stations(@shown(), near, from, to, vertex => @height(vertex, height_of))
+  section.stations(@shown(), @sites, from, to, vertex => @height(vertex, height_of))
 }
 
 // The surface's lines at each level, in the order asked. A vertex that's at or above a level is

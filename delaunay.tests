@@ -71,3 +71,17 @@ test "a pin costs no more for a hub at one end, whichever end that is" {
   (a, b) = each((hub, other), (other, hub))
   pin_and_unpin_cheaply(edit mesh, a, b)
 }
+
+fn find_spot_cheaply(mesh: Mesh<Int>, position: Point) {
+  tested claim Graph.next.calls.size <= 500
+
+  _ = mesh.spot(position)
+}
+
+test "a spot on a long crest doesn't cross every edge of the fan beside it" {
+  var mesh = Mesh<Int>.new()
+  _ = mesh.insert_all(List.filled_by(8000, i => (at(i / 2 * 10, i % 2 * 100), 0)))
+  (west, east) = (mesh.insert(at(-10, 50), 0), mesh.insert(at(40_000, 50), 0))
+  mesh.pin(west, east)
+  for x in 1003..39_000 by 2000 { find_spot_cheaply(mesh, at(x, 50)) }
+}

@@ -5,6 +5,8 @@ import ./borders { Corner, quotient }
 import ./geometry { Point, is_between, twice_area }
 import ./graph { Graph, Vertex }
 import ./heights { Mean }
+import ./leaps
+import ./sites { Sites }
 import ./surface { Part }
 import ./triangulation { Triangulation }
 import ./walk { Location }
@@ -16,17 +18,16 @@ pub data Station { position: Corner, distance: F64, height: F64, is_pinned: Bool
 // A station before it's rounded.
 data Stop { mix: List<Part>, is_pinned: Bool }
 
-// `near` is any vertex, and it's quickest if that's near `from`.
 pub fn stations<E>(
   mesh: Triangulation,
-  near: Vertex,
+  sites: Sites,
   from: Point,
   to: Point,
   height_of: fn(Vertex) -> Mean fails E,
 ) -> List<Station> fails E {
   // A vertex may have many repeats, and be at the end of many crossed edges.
   var known = Map<Vertex, Mean>(), found = List<Station>()
-  for stop in stops(mesh, near, from, to) {
+  for stop in stops(mesh, sites, from, to) {
     for part in stop.mix {
       if not known.has(part.vertex) { known[part.vertex] = height_of(part.vertex) }
     }
@@ -52,8 +53,8 @@ fn offset(graph: Graph, mix: [Part], origin: Point) -> Corner {
   Corner { x: quotient(x, total), y: quotient(y, total) }
 }
 
-fn stops(mesh: Triangulation, near: Vertex, from: Point, to: Point) -> List<Stop> {
-  var location = first_location(mesh, near, from, to) else return []
+fn stops(mesh: Triangulation, sites: Sites, from: Point, to: Point) -> List<Stop> {
+  var location = first_location(mesh, sites, from, to) else return []
   var found = List<Stop>()
   if stop_at(mesh, location, from) is some(stop) { found.push(stop) }
   if from == to { return found }
@@ -85,7 +86,8 @@ fn stop_at(mesh: Triangulation, location: Location, end: Point) -> Stop? {
 
 // Where the walk begins, or none if the segment misses the hull. A start that's outside is never
 // located, since the walk to it could cross the whole mesh.
-fn first_location(mesh: Triangulation, near: Vertex, from: Point, to: Point) -> Location? {
+fn first_location(mesh: Triangulation, sites: Sites, from: Point, to: Point) -> Location? {
+  near = try sites.near(from)
   if mesh.graph.edge_from(near) is none {
     only = mesh.graph.position(near)
     is_passed = twice_area(from, to, only) == 0 and is_between(from, only, to)
@@ -100,7 +102,7 @@ fn first_location(mesh: Triangulation, near: Vertex, from: Point, to: Point) -> 
 
   way_out = find_gate(mesh, ahead, from) else panic("a line that enters the hull leaves it")
   if is_before(mesh.graph, from, way_out, ahead < from) { return none }
-  walk.locate(mesh.graph, near, from)
+  leaps.locate(mesh.graph, sites, from)
 }
 
 // The vertex at which a whole line first touches the hull, or else the outside of the edge that it

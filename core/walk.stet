@@ -25,6 +25,22 @@ pub fn locate(graph: Graph, from: Vertex, goal: Point) -> Location {
 // Walks from a vertex toward a goal that's somewhere else, and stops there, at the next vertex or
 // on leaving the hull. Each edge that it crosses is reported, pointing from its left to its right.
 pub fn advance(graph: Graph, from: Vertex, goal: Point, on_cross: fn(Edge)) -> Location {
+  advance_leaping(graph, from, goal, edge => reported(edge, on_cross))
+}
+
+fn reported(edge: Edge, on_cross: fn(Edge)) -> Edge {
+  on_cross(edge)
+  edge
+}
+
+// The same, but it goes on from the edge that `leap` returns, which is either the one that it has
+// just crossed, or one that the segment crosses later.
+pub fn advance_leaping(
+  graph: Graph,
+  from: Vertex,
+  goal: Point,
+  leap: fn(Edge) -> Edge,
+) -> Location {
   start = graph.position(from)
   first = graph.edge_from(from) else return :apart(from)
   var spoke = first, exit: Edge? = none
@@ -40,7 +56,7 @@ pub fn advance(graph: Graph, from: Vertex, goal: Point, on_cross: fn(Edge)) -> L
       // A vertex in the middle of a chain has the outside on both sides.
       if exit is none or side > 0 { exit = spoke }
     } else if side > 0 and twice_area(start, graph.apex(spoke), goal) < 0 {
-      return cross_triangles(graph, graph.after(spoke), start, goal, on_cross)
+      return cross_triangles(graph, graph.after(spoke), start, goal, leap)
     }
 
     spoke = graph.next(spoke)
@@ -63,7 +79,7 @@ pub fn depart(
     :vertex(vertex) => advance(graph, vertex, goal, on_cross)
     :edge(edge) => leave_edge(graph, edge, start, goal, on_cross)
     :triangle(edge) => leave_triangle(graph, edge, start, goal, on_cross)
-    :outside(edge) => cross_triangles(graph, edge, start, goal, on_cross)
+    :outside(edge) => cross_triangles(graph, edge, start, goal, next => reported(next, on_cross))
     :apart(_) => panic("a walk begins at the mesh")
   }
 }
@@ -96,7 +112,7 @@ fn leave_triangle(
       return :vertex(graph.target(ahead))
     }
 
-    return cross_triangles(graph, ahead, start, goal, on_cross)
+    return cross_triangles(graph, ahead, start, goal, next => reported(next, on_cross))
   }
 
   panic("a line that passes through a triangle leaves it")
@@ -108,7 +124,7 @@ fn cross_triangles(
   first: Edge,
   start: Point,
   goal: Point,
-  on_cross: fn(Edge),
+  leap: fn(Edge) -> Edge,
 ) -> Location {
   var ahead = first
   loop {
@@ -116,8 +132,7 @@ fn cross_triangles(
     if side > 0 { return :triangle(ahead) }
     if side == 0 { return :edge(ahead) }
 
-    crossed = ahead.twin()
-    on_cross(crossed)
+    crossed = leap(ahead.twin())
     if not graph.has_triangle(crossed) { return :outside(crossed) }
 
     apex = graph.apex(crossed)

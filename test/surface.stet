@@ -46,18 +46,30 @@ fn rolling_ground(count: Int) -> Mesh<Int> {
   mesh
 }
 
-fn spots(mesh: Mesh<Int>) {
+// Spots at random in a rectangle may take at most `factor` times as long as interpolating there.
+fn spots(what: Str, mesh: Mesh<Int>, width: Int, depth: Int, factor: Int) {
   var rng = random.new(2)
-  goals = List.filled_by(queries, _ => at(rng.below(side), rng.below(side)))
-  interpolating = timed("ground: interpolate {queries} times", () => {
-    check(goals.all(goal => mesh.interpolate(goal, mean) is not none), "the square is covered")
+  goals = List.filled_by(queries, _ => at(rng.below(width), rng.below(depth)))
+  interpolating = timed("{what}: interpolate {queries} times", () => {
+    check(goals.all(goal => mesh.interpolate(goal, mean) is not none), "the rectangle is covered")
   })
 
-  blending = timed("ground: blend as many spots", () => {
-    check(goals.all(goal => mesh.blend_spot(goal, mean) is not none), "the square is covered")
+  blending = timed("{what}: blend as many spots", () => {
+    check(goals.all(goal => mesh.blend_spot(goal, mean) is not none), "the rectangle is covered")
   })
 
-  check(blending <= interpolating * 2, "a spot costs about what an interpolation does")
+  check(blending <= interpolating * factor, "a spot costs about what an interpolation does")
+}
+
+// One pin runs between two straight rows, so every triangle is in a fan from one of its ends. A
+// spot takes about 3 times as long as an interpolation, where a plain walk would take 100 times.
+fn embankment(count: Int) {
+  length = (count / 2 - 1) * 1000
+  var mesh = Mesh<Int>.new()
+  _ = mesh.insert_all(List.filled_by(count, i => (at(i / 2 * 1000, i % 2 * 10_000), 0)))
+  (west, east) = (mesh.insert(at(-1000, 5000), 3000), mesh.insert(at(length + 1000, 5000), 3000))
+  mesh.pin(west, east) catch e { panic("{e}") }
+  spots("embankment", mesh, length, 10_000, factor: 15)
 }
 
 fn is_on_fence(corner: Corner) -> Bool {
@@ -158,10 +170,11 @@ fn main() {
   }
 
   mesh = rolling_ground(count)
-  spots(mesh)
+  spots("ground", mesh, side, side, factor: 2)
   contours(mesh)
   usual = sections(mesh)
   road(count, 1, usual)
   road(count, 2, usual)
   ring(count / 5, usual)
+  embankment(count)
 }

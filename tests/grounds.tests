@@ -61,3 +61,20 @@ pub fn exact_height(mesh: Mesh<Int>, vertex: Point) -> Fraction {
   ids = mesh.points_at(vertex)
   Fraction(ids.sum(id => mesh.value(id) else panic("it was listed")), ids.size)
 }
+
+// A crest that's pinned from (0, 0) to (30_000, 0), between two long rows of points. Each row is
+// straight, slanted or bowed, so the crest's ends have fans of thin triangles.
+pub fn embankment(edit rng: Rng) -> Mesh<Int> {
+  var mesh = ground([(0, 0, 3000), (30_000, 0, 3000)]), toes = List<(Point, Int)>()
+  for side in [-1, 1] {
+    (slant, bow) = (rng.below(3) - 1, rng.below(2))
+    for i in 1..300 {
+      if rng.chance(0.1) { continue }
+      toes.push((at(100 * i, side * (400 + slant * i + bow * (i - 150) * (i - 150) / 20)), 0))
+    }
+  }
+
+  _ = mesh.insert_all(toes)
+  mesh.pin(mesh.ids()[0], mesh.ids()[1])
+  mesh
+}

@@ -1,7 +1,9 @@
 import delaunay { Corner, Height, Mesh, Point, Station, max_coordinate }
 import random
 import ./fractions { Fraction, is_close }
-import ./grounds { chain, exact_height, ground, positions_of, random_ground, ridge, square }
+import ./grounds {
+  chain, embankment, exact_height, ground, positions_of, random_ground, ridge, square,
+}
 import ./layouts { Layout }
 import ./rules { at, cross, distinct_sorted, turn }
 import ./spots { dot, plain_spot }
@@ -170,4 +172,11 @@ test "every short section of a few small meshes is right" {
   )
   from = at(each(0..7), each(0..7))
   for to in 0..49 { expect_section(mesh, from, at(to % 7, to / 7)) }
+}
+
+test "a section may start among the thin triangles beside a long crest" (seed: u32) {
+  var rng = random.new(seed)
+  mesh = embankment(edit rng)
+  from = at(rng.below(30_000), rng.between(-100, 100))
+  expect_section(mesh, from, at(from.x + rng.between(-100, 100), rng.between(-100, 100)))
 }

@@ -1,6 +1,8 @@
 import delaunay { Edge, Feature, Mesh, Point, Share, Triangle, max_coordinate }
 import random
-import ./grounds { chain, ground, positions_of, random_ground, ridge, square, unpinned_ridge }
+import ./grounds {
+  chain, embankment, ground, positions_of, random_ground, ridge, square, unpinned_ridge,
+}
 import ./layouts { Layout }
 import ./rules { at, is_in_hull, turn }
 
@@ -125,4 +127,14 @@ test "a spot agrees with a search of the listed mesh" (layout: Layout, seed: u32
   var rng = random.new(seed)
   mesh = random_ground(layout, edit rng)
   for goal in layout.picks(20, edit rng) { expect_spot(mesh, goal) }
+}
+
+test "a spot is found among the thin triangles beside a long crest" (seed: u32) {
+  var rng = random.new(seed)
+  mesh = embankment(edit rng)
+  for _ in 0..10 {
+    x = rng.below(30_000)
+    expect height(mesh, at(x, 0)) is some(found) and (found - 3000.0).abs() < 1e-11
+    expect_spot(mesh, at(x, rng.between(-400, 400)))
+  }
 }
