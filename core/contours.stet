@@ -95,8 +95,23 @@ fn Relief.lines(
 
 // The edges that a line crosses, until it leaves the hull or comes back to the first.
 fn Relief.path_from(self, graph: Graph, level: Height, first: Edge) -> List<Edge> {
+  spec is_ready = graph.is_triangulated() and @leads_down(graph, first, level)
+  claim if is_ready {
+    every edge in result { @leads_down(graph, edge, level) }
+  }
+
+  // It never stops inside the hull.
+  claim result.first() == first
+  claim result.last() is some(last)
+    and (not graph.has_triangle(last) or @way_out(graph, level, last) == first)
+
   var path: List<Edge> = [first], edge = first
   while graph.has_triangle(edge) {
+    invariant path.first() == first and path.last() == edge
+    invariant if is_ready {
+      every crossed in path { @leads_down(graph, crossed, level) }
+    }
+
     edge = @way_out(graph, level, edge)
     if edge == first { break }
     path.push(edge)
@@ -107,6 +122,13 @@ fn Relief.path_from(self, graph: Graph, level: Height, first: Edge) -> List<Edge
 
 // The edge by which a line leaves the triangle that it has entered.
 fn Relief.way_out(self, graph: Graph, level: Height, way_in: Edge) -> Edge {
+  claim if graph.is_triangulated()
+      and graph.has_triangle(way_in)
+      and @leads_down(graph, way_in, level) {
+    @leads_down(graph, result, level)
+      and (result.twin() == graph.after(way_in) or result.twin() == graph.before(way_in))
+  }
+
   apex = graph.target(graph.next(way_in))
   if @height(apex).reaches(level) { graph.after(way_in).twin() } else { graph.next(way_in) }
 }
@@ -130,4 +152,15 @@ fn Relief.corners(
   }
 
   corners
+}
+
+// Whether a half-edge is in use, and leads from a high vertex to a low one.
+spec fn Relief.leads_down(self, graph: Graph, edge: Edge, level: Height) -> Bool {
+  graph.has(edge)
+    and @is_high(graph.origin(edge), level)
+    and not @is_high(graph.target(edge), level)
+}
+
+spec fn Relief.is_high(self, vertex: Vertex, level: Height) -> Bool {
+  @means.get(u32(vertex)) is some(some(mean)) and mean.sum >= level * mean.count
 }

@@ -9,10 +9,18 @@ pub type Height = Coordinate
 pub data Mean { sum: Int, count: Int } where count > 0
 
 // Whether a vertex is high, which is to say at or above a level.
-pub fn Mean.reaches(self, level: Height) -> Bool { @excess(level) >= 0 }
+pub fn Mean.reaches(self, level: Height) -> Bool {
+  claim result == (@sum.floor_div(@count) >= level)
+
+  @excess(level) >= 0
+}
 
 // At how many of some sorted levels a vertex is high.
 pub fn Mean.levels_reached(self, rising: [Height]) -> Int {
+  claim if rising.is_sorted() {
+    every i, level in rising { @reaches(level) == (i < result) }
+  }
+
   rising.partition_point(level => @reaches(level))
 }
 
@@ -45,6 +53,15 @@ pub fn corner_at(level: Height, top: Point, high: Mean, bottom: Point, low: Mean
 
 // The amounts in which two heights mix to make a level that's between them.
 fn level_amounts(level: Height, high: Mean, low: Mean) -> (i128, i128) {
+  // The mix is just at the level. Both sides have been multiplied by the counts.
+  claim result.0 * high.sum * low.count + result.1 * low.sum * high.count
+    == (result.0 + result.1) * level * high.count * low.count
+
+  // It's on the edge, never at its low end, and at its high end only if that's on the level.
+  claim if high.reaches(level) and not low.reaches(level) {
+    result.0 > 0 and result.1 >= 0 and (result.1 == 0) == high.is_at(level)
+  }
+
   (-low.excess(level) * high.count, high.excess(level) * low.count)
 }
 

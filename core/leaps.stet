@@ -70,6 +70,10 @@ fn Way.leap(self, graph: Graph, sites: Sites, earlier: Edge, later: Edge) -> Edg
 // An edge at a vertex that the way crosses later than another. Both lead from its left to its
 // right.
 fn Way.edge_beyond(self, graph: Graph, vertex: Vertex, other: Edge) -> Edge? {
+  claim if result is some(edge) {
+    segments_cross(@start, @goal, graph.start(edge), graph.end(edge))
+  }
+
   first = try graph.edge_from(vertex)
   is_left = twice_area(@start, @goal, graph.position(vertex)) > 0
   var spoke = first

@@ -1,7 +1,7 @@
 // The surface is flat across each triangle and straight along each edge. So each place on it is an
 // exact mix of up to three vertices, which is rounded only when it's handed to the user.
 
-import ./geometry { Point, twice_area }
+import ./geometry { Point, is_between, twice_area }
 import ./graph { Edge, Graph, Vertex }
 import ./walk { Location }
 
@@ -46,10 +46,24 @@ pub fn mix_across(graph: Graph, edge: Edge, from: Point, to: Point) -> List<Part
 }
 
 fn crossing_amounts(left: Point, right: Point, from: Point, to: Point) -> (Int, Int) {
+  // The mix is on the line, and strictly between ends that are on either side of it.
+  claim (to.x - from.x) * (result.0 * (left.y - from.y) + result.1 * (right.y - from.y))
+    == (to.y - from.y) * (result.0 * (left.x - from.x) + result.1 * (right.x - from.x))
+  claim if twice_area(from, to, right) < 0 < twice_area(from, to, left) {
+    result.0 > 0 and result.1 > 0
+  }
+
   (twice_area(to, from, right), twice_area(from, to, left))
 }
 
 fn edge_amounts(a: Point, b: Point, position: Point) -> (Int, Int) {
+  claim if twice_area(a, b, position) == 0 and is_between(a, position, b) {
+    result.0 > 0
+      and result.1 > 0
+      and result.0 * a.x + result.1 * b.x == (result.0 + result.1) * position.x
+      and result.0 * a.y + result.1 * b.y == (result.0 + result.1) * position.y
+  }
+
   (span(position, b), span(a, position))
 }
 
@@ -57,5 +71,10 @@ fn edge_amounts(a: Point, b: Point, position: Point) -> (Int, Int) {
 fn span(a: Point, b: Point) -> Int { (a.x - b.x).abs() + (a.y - b.y).abs() }
 
 fn triangle_amounts(a: Point, b: Point, c: Point, position: Point) -> (Int, Int, Int) {
+  spec total = result.0 + result.1 + result.2
+  claim total == twice_area(a, b, c)
+  claim result.0 * a.x + result.1 * b.x + result.2 * c.x == total * position.x
+  claim result.0 * a.y + result.1 * b.y + result.2 * c.y == total * position.y
+
   (twice_area(b, c, position), twice_area(c, a, position), twice_area(a, b, position))
 }
