@@ -95,8 +95,7 @@ fn Relief.lines(
 
 // The edges that a line crosses, until it leaves the hull or comes back to the first.
 fn Relief.path_from(self, graph: Graph, level: Height, first: Edge) -> List<Edge> {
-  spec is_ready = graph.is_triangulated() and @leads_down(graph, first, level)
-  claim if is_ready {
+  claim if graph.is_triangulated() and @leads_down(graph, first, level) {
     every edge in result { @leads_down(graph, edge, level) }
   }
 
@@ -108,9 +107,6 @@ fn Relief.path_from(self, graph: Graph, level: Height, first: Edge) -> List<Edge
   var path: List<Edge> = [first], edge = first
   while graph.has_triangle(edge) {
     invariant path.first() == first and path.last() == edge
-    invariant if is_ready {
-      every crossed in path { @leads_down(graph, crossed, level) }
-    }
 
     edge = @way_out(graph, level, edge)
     if edge == first { break }

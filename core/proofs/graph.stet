@@ -53,6 +53,8 @@ pub proof fn a_flawed_edge_is_a_diagonal(graph: Graph, edge: Edge) {
   spec twin = edge.twin()
   spec (a, b) = (graph.from(edge), graph.from(twin))
   spec (left, right) = (graph.from(graph.before(edge)), graph.from(graph.before(twin)))
+
+  // Each of the two triangles has three different corners.
   geometry.every_corner_turns_left(a, b, left)
   geometry.every_corner_turns_left(b, a, right)
 
