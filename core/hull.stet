@@ -5,13 +5,12 @@
 // a chain's go out and back. A sample of them is kept in order, so that a binary search ends a few
 // edges from the right one. An edit inside the hull does nothing here.
 
-import random
 import sorted { SortedMap }
 import ./geometry { Point, max_coordinate, twice_area }
 import ./graph { Edge, Graph, Vertex }
 
 // Keeping every edge would slow the edits along an outline.
-const edges_per_landmark = 16
+const edges_per_landmark = 64
 
 pub type Hull {
   landmarks: SortedMap<Int, Edge> = SortedMap.new(),
@@ -25,12 +24,12 @@ pub fn Hull.new() -> Hull { Hull {} }
 // Notes that an edge is on the hull. It replaces any that left the same vertex in the same half.
 pub fn Hull.add(edit self, graph: Graph, edge: Edge) {
   @any_edge = edge
-  if is_landmark(graph, edge) { _ = @landmarks.put(key(graph, edge), edge) }
+  if is_landmark(graph.origin(edge)) { _ = @landmarks.put(key(graph, edge), edge) }
 }
 
 fn Hull.forget(edit self, graph: Graph, edge: Edge) {
   if @any_edge == edge { @any_edge = none }
-  if is_landmark(graph, edge) and @landmarks.get(key(graph, edge)) == edge {
+  if is_landmark(graph.origin(edge)) and @landmarks.get(key(graph, edge)) == edge {
     _ = @landmarks.remove(key(graph, edge))
   }
 }
@@ -55,19 +54,28 @@ pub fn Hull.add_vertex(edit self, graph: Graph, vertex: Vertex) {
 
 // Call this before a vertex's edges are deleted, and then add those that take their place.
 pub fn Hull.remove_vertex(edit self, graph: Graph, spokes: [Edge]) {
-  // The end of a chain leaves no new edges, so `any_edge` has to be one that stays.
-  if spokes is [only] { @any_edge = graph.after(only) }
   for spoke in spokes {
     if graph.has_triangle(spoke) { continue }
+    @any_edge = graph.after(spoke)
     @forget(graph, spoke)
     @forget(graph, graph.before(spoke))
   }
 }
 
-// The choice is scrambled, since a grid's outline has regular vertex numbers.
-fn is_landmark(graph: Graph, edge: Edge) -> Bool {
-  var rng = random.new(u32(graph.origin(edge)))
-  rng.below(edges_per_landmark) == 0
+// Notes which of some edges a removal has left on the hull.
+pub fn Hull.add_uncovered(edit self, graph: Graph, edges: [Edge]) {
+  for edge in edges {
+    if is_landmark(graph.origin(edge)) and not graph.has_triangle(edge) { @add(graph, edge) }
+  }
+}
+
+// Whether the hull's edges from a vertex are kept. The choice is scrambled, since a grid's outline
+// has regular vertex numbers.
+fn is_landmark(vertex: Vertex) -> Bool {
+  odd: u64 = 0x9e37_79b9_7f4a_7c15
+  once = u64(u32(vertex)) *% odd
+  twice = (once ^ (once >> 32)) *% odd
+  (twice >> 32) % edges_per_landmark == 0
 }
 
 // Keys rise clockwise. They're negative along the lower half, from the greatest vertex to the
@@ -88,16 +96,19 @@ pub fn Hull.entrance(self, graph: Graph, from: Point, to: Point) -> Edge? {
   }
 
   // Each of these would get there, so they take turns until the nearest does.
+  var stages = walkers.map(edge => stage(graph, edge, from, to))
   loop {
-    for edit edge in walkers {
-      next = graph.after(edge)
-      if stage(graph, next, from, to) < stage(graph, edge, from, to) {
+    for i in 0..walkers.size {
+      next = graph.after(walkers[i])
+      reached = stage(graph, next, from, to)
+      if reached < stages[i] {
         (first, second) =
           (twice_area(from, to, graph.start(next)), twice_area(from, to, graph.end(next)))
         return if first <= 0 <= second { next } else { none }
       }
 
-      edge = next
+      walkers[i] = next
+      stages[i] = reached
     }
   }
 }

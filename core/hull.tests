@@ -1,3 +1,4 @@
+import random
 import ./triangulation { Triangulation }
 
 fn at(x: Int, y: Int) -> Point { Point.of(x, y) else panic("a test's points are in range") }
@@ -22,10 +23,21 @@ type Plot { mesh: Triangulation, vertices: Map<Point, Vertex> = Map() }
 
 fn Plot.toggle(edit self, position: Point) {
   if @vertices.swap_remove(position) is some(vertex) { return @mesh.remove(vertex) }
-  vertex = Vertex(u32(@mesh.graph.vertex_capacity()))
+  vertex = @next_vertex()
   @mesh.insert(vertex, position, @vertices.values().last())
   @vertices[position] = vertex
 }
+
+// Often wastes vertex numbers until the next is a landmark's, so that a small hull has several.
+fn Plot.toggle_at_random(edit self, shape: Shape, size: Int, edit rng: random.Rng) {
+  if rng.chance(0.3) {
+    while not is_landmark(@next_vertex()) { @mesh.insert(@next_vertex(), at(0, 0), none) }
+  }
+
+  @toggle(shape.pick(size, edit rng))
+}
+
+fn Plot.next_vertex(self) -> Vertex { Vertex(u32(@mesh.graph.vertex_capacity())) }
 
 fn outer_edges(graph: Graph) -> List<Edge> {
   graph.joined_vertices()
@@ -35,7 +47,7 @@ fn outer_edges(graph: Graph) -> List<Edge> {
 
 fn expect_up_to_date(mesh: Triangulation) {
   outer = outer_edges(mesh.graph).sorted_by(edge => key(mesh.graph, edge))
-  expect mesh.hull.landmarks.values() == outer.filter(edge => is_landmark(mesh.graph, edge))
+  expect mesh.hull.landmarks.values() == outer.filter(edge => is_landmark(mesh.graph.origin(edge)))
   expect if mesh.hull.any_edge is some(edge) { outer.has(edge) } else { outer.is_empty() }
   for i, edge in outer { expect mesh.graph.after(edge) == outer[(i + 1) % outer.size] }
 }
@@ -43,7 +55,7 @@ fn expect_up_to_date(mesh: Triangulation) {
 test "the landmarks follow the hull through edits and rebuilds" (shape: Shape, seed: u32) {
   var rng = random.new(seed), plot = Plot { mesh: Triangulation.new(patience: each(0, 16)) }
   for _ in 0..150 {
-    plot.toggle(shape.pick(40, edit rng))
+    plot.toggle_at_random(shape, 40, edit rng)
     expect_up_to_date(plot.mesh)
   }
 
@@ -55,7 +67,7 @@ test "the landmarks follow the hull through edits and rebuilds" (shape: Shape, s
 
 test "a line's entrance is the one that a search of the hull finds" (shape: Shape, seed: u32) {
   var rng = random.new(seed), plot = Plot { mesh: Triangulation.new() }
-  for _ in 0..rng.below(400) { plot.toggle(shape.pick(300, edit rng)) }
+  for _ in 0..rng.below(400) { plot.toggle_at_random(shape, 300, edit rng) }
 
   mesh = plot.mesh.graph
   outer = outer_edges(mesh)

@@ -245,12 +245,7 @@ fn Triangulation.cut_out(edit self, vertex: Vertex, spokes: [Edge]) {
   }
 
   changed = rim + added
-  if gap is not none {
-    for edge in changed {
-      if not @graph.has_triangle(edge) { @hull.add(@graph, edge) }
-    }
-  }
-
+  if gap is not none { @hull.add_uncovered(@graph, changed) }
   @restore_or_rebuild(changed)
 }
 
