@@ -1,9 +1,9 @@
 # delaunay
 
 An editable set of points in the plane, kept as a constrained Delaunay triangulation while you
-insert, move and remove points and pin segments. It also gives Voronoi cells and natural-neighbour
-interpolation. Collinear, cocircular and repeated points are handled exactly, so the same points and
-pins give the same mesh in any order.
+insert, move and remove points and pin segments. It also gives Voronoi cells, natural-neighbour
+interpolation, and spots, sections and contours of the pinned surface. Collinear, cocircular and
+repeated points are handled exactly, so the same points and pins give the same mesh in any order.
 
 Add it with `stet add PATH/TO/THIS/FOLDER geo/delaunay`.
 
@@ -39,6 +39,45 @@ fn main() {
 
 demo/main.stet is a larger program, which prints a picture of a surveyed hill as SVG.
 
+## Reading the surface
+
+The *surface* is the mesh with its pins, flat across each triangle and straight along each edge.
+
+```stet
+import geo/delaunay { Height, Mesh, Point }
+
+fn main() {
+  var mesh = Mesh<Height>.new()
+  west = mesh.insert(Point { x: 0, y: 10 }, 50)
+  east = mesh.insert(Point { x: 80, y: 10 }, 50)
+  _ = mesh.insert_all([(Point { x: 40, y: 0 }, 10), (Point { x: 40, y: 20 }, 20)])
+  mesh.pin(west, east)
+
+  // A spot is on a vertex, an edge or a triangle. This one is on the ridge, at height 50.
+  middle = Point { x: 40, y: 10 }
+  if mesh.spot(middle) is some(spot) and spot.on is :edge(edge) { Console.print("on {edge}") }
+  if mesh.blend_spot(middle, shares => shares.sum(s => s.weight * F64(s.value))) is some(height) {
+    Console.print("the height is {height}")
+  }
+
+  // The last argument gives a value's height. This section's heights are 30, 50 and 35.
+  for station in mesh.section(Point { x: 20, y: -10 }, Point { x: 20, y: 30 }, value => value) {
+    Console.print("{station.height} at {station.distance}, pinned: {station.is_pinned}")
+  }
+
+  // There's a list of lines for each level. Here both have one on each side of the ridge.
+  levels: List<Height> = [30, 40]
+  for i, lines in mesh.contours(levels, value => value) {
+    for line in lines { Console.print("{levels[i]}: {line.corners}, closed: {line.is_closed}") }
+  }
+}
+```
+
+**Prefer a spot to interpolation** if your pins mark breaks in the ground, such as a crest, a ditch
+or a kerb, or if a height has to agree with your sections and contours. Interpolation ignores pins,
+so it mixes in the low ground on either side of a crest. Prefer it for something that varies
+smoothly, such as rainfall, since it has no creases along the edges.
+
 ## Calls
 
 | Call | What it does |
@@ -54,10 +93,17 @@ demo/main.stet is a larger program, which prints a picture of a surveyed hill as
 | `cell(id)` | A Voronoi cell, whose `sides` name its neighbours and may run to infinity. `within(a, b)` cuts it to a rectangle, as a polygon with `corners` and an `area()`. |
 | `nearest(position)` | The point whose cell a position is in. |
 | `weights(position)`, `interpolate(position, blend)` | Sibson's natural-neighbour weights, or your blend of the values by them. |
+| `spot(position)`, `blend_spot(position, blend)` | What a position is `on` and its linear `weights`, or your blend of the values by them. Both are none outside the hull. |
+| `section(from, to, height_of)` | A segment's stations in order: its ends, the vertices on it and the edges that it crosses, leaving out what's outside the hull. Each has a `position`, a `distance`, a `height` and `is_pinned`. |
+| `contours(levels, height_of)` | Each level's lines, in the order asked. A line has `corners`, with the high side on its left, and either `is_closed` or runs from the hull to the hull. A vertex that's just on the level is high. |
 
 - **Coordinates** are whole numbers from -1,000,000,000 to 1,000,000,000, in queries too, so choose
   a small unit. Millimetres span 2,000 km. `Point.of(x, y)` returns none if a number is out of
   range, while `Point { x, y }` panics. Cell corners and weights are F64s.
+- **Heights** and levels are whole numbers in the same range, and `Height.of(n)` returns none for
+  one that's outside it, while passing it panics. `height_of` may fail, and the call then does too.
+  A shared vertex has the exact mean of its repeats' heights. Stations and contours are worked out
+  exactly, and then rounded to F64s.
 - **Pins** may touch, overlap and pass through points, which cut them into several edges. They may
   not cross, even where there's a point, so to make a junction, pin each arm to the point in the
   middle. Cells, `nearest` and interpolation ignore them.
@@ -75,6 +121,16 @@ grid row by row changes a row of edges each time, which `insert_all` avoids. A r
 unpinning that has taken as long as building the mesh again does that instead. A long pin takes
 about as long as building a mesh of the points beside it. test/scale.stet times each call on large
 meshes, including a grid, a chain, a wheel and piles of repeats.
+
+With 500,000 points of rolling ground:
+- A spot takes about 2 µs, which is less than an interpolation. Beside one very long pin between
+  straight rows of points, it takes up to about four times as long as one.
+- A section takes about 0.5 µs a station, and 3 to 15 µs to begin, even from far outside a long
+  hull.
+- Contouring takes 0.15 s to read the mesh, and the rest follows the length of the lines. 200 levels
+  take 0.8 s in all, so ask for your levels in one call.
+
+test/surface.stet times these.
 
 **Three edits are slow.**
 - Moving a point that has k pins takes k² steps: 8 ms for 1,000 pins, and 3 to 6 s for 20,000.
@@ -119,6 +175,17 @@ the flips, and suppose that they start from counterclockwise triangles that are 
   tested.
 - In any mesh, each triangle that `triangles()` lists is counterclockwise and has some area.
 
+**The surface.** These are about the exact numbers, before they're rounded.
+- For a position inside an edge, the two amounts that weigh its ends are positive, and balance on
+  that position. The three for a triangle balance on it too, and add up to twice its area.
+- The place that's worked out for a section's crossing is on the section's line. It's strictly
+  inside the edge, if the edge leads from that line's left to its right.
+- A vertex is counted as high exactly if its mean is at or above the level. The place that's worked
+  out for a contour's corner is on its edge, and just at the level.
+- The loop that follows a contour stops only at an edge that has no triangle beyond it, or back
+  where it began. If the triangles are properly linked, and it begins on an edge from a high vertex
+  to a low one, then so is every edge that it crosses, and each step is across one triangle.
+
 ## What's only tested
 
 That the mesh as a whole is right is tested and not proved. No proof covers finding a position,
@@ -126,16 +193,25 @@ cutting and filling triangles, choosing the edges to flip after an insert, a pin
 or a rebuild. So it's only tested that the triangles cover the hull, that each pin is made of edges,
 that every edit ends Delaunay, and that the order of edits leaves no trace. The same goes for
 `points_at`, `edges`, cells, areas, nearest points and weights, and that `triangles` misses none.
+On the surface, it's only tested that a spot is on the right feature with the right points, that a
+section has the right stations in order, that each piece of a contour is given once, and that
+answers are rounded well.
 
 - Random edits are made on grids, lines, circles, slivers and the ends of the range. After each one,
   the mesh and any refusal are compared with a plain model, and cells, nearest points and weights
   with exact brute force. The same runs are made on a mesh that treats every edit as a large one,
   and so rebuilds at every chance.
+- In those runs and on other random meshes, spots, sections and contours are compared with exact
+  searches of the listed triangles and edges. Sections and contours also have to be identical to
+  those of a mesh that's built in another order. Every pattern of low, level and high vertices is
+  contoured on a 3 by 3 grid.
 - Every single edit is tried on every set of points in a 3 by 3 grid, with no pin and with each one.
 - Tests check that a rebuild happens on the large inputs that need it, and not on small ones. Others
   count a pin's work across random outlines, and beside a vertex that has many edges.
 - test/scale.stet fails if a job on a large mesh takes over 200 µs a point, or one on half a million
-  repeats takes over 12 µs.
+  repeats takes over 12 µs. test/surface.stet fails if a spot costs far more than an interpolation,
+  a section from outside far more than a short one inside, or 200 levels over 20 times as much as
+  one.
 
 ## What's checked at run time
 
