@@ -124,7 +124,7 @@ meshes, including a grid, a chain, a wheel and piles of repeats.
 
 With 500,000 points of rolling ground:
 - A spot takes about 2 µs, which is less than an interpolation. Beside one very long pin between
-  straight rows of points, it takes up to about four times as long as one.
+  straight rows of points, it takes up to about five times as long as one.
 - A section takes about 0.5 µs a station, and 3 to 15 µs to begin, even from far outside a long
   hull.
 - Contouring takes 0.15 s to read the mesh, and the rest follows the length of the lines. 200 levels
@@ -175,7 +175,9 @@ the flips, and suppose that they start from counterclockwise triangles that are 
   tested.
 - In any mesh, each triangle that `triangles()` lists is counterclockwise and has some area.
 
-**The surface.** These are about the exact numbers, before they're rounded.
+**The surface.** Each place is first worked out as exact amounts of two or three vertices, and the
+proofs about places are about those amounts. Turning them into weights, coordinates and heights is
+only tested.
 - For a position inside an edge, the two amounts that weigh its ends are positive, and balance on
   that position. The three for a triangle balance on it too, and add up to twice its area.
 - The place that's worked out for a section's crossing is on the section's line. It's strictly
