@@ -1,7 +1,9 @@
 # Notes
 
 ## Open questions
-None.
+- What should dissolving do if the new pin would cross another? The ticket doesn't say. Pins never
+  cross (rule 4), the line has to stay joined (11) and the other pin has to stay (12). So the edit
+  is refused, names a pin that's in the way, and leaves the point and its pins as they were.
 
 ## Rules that must always hold
 1. My triangles cover the convex hull of my points, with no gap and no overlap. If the points are
@@ -20,14 +22,20 @@ None.
 9. No contour stops inside the hull, and no piece is missing or given twice.
 10. The same points, heights and pins give me identical sections and contours, in the same order,
     whatever edits led to them.
+11. Once I've dissolved a point from the middle of a pinned line, its two neighbours are pinned to
+    each other.
+12. Dissolving a point drops no pins but its own, and adds at most one.
 
 ## Other rules
-- A mesh never reuses an id. With an id that it doesn't have, `move` and `pin` are refused, and the
-  other calls find nothing. An id from another mesh isn't noticed, and may name a different point.
+- A mesh never reuses an id. With an id that it doesn't have, `move`, `pin` and `dissolve` are
+  refused, and the other calls find nothing. An id from another mesh isn't noticed, and may name a
+  different point.
 - A point can't be pinned to itself. Two repeats can be pinned, and the pin holds no edge until one
   of them moves.
 - Pinning two points twice makes one pin. An edge that several pins overlap stays pinned until the
   last of them goes.
+- A pin between a point and its repeat is one of that point's own when it's dissolved, though it
+  holds no edge. So are two pins to points that share a position, and they count as two.
 - A move is judged by where the point ends up, so it may jump over a pin.
 - Cells that only touch at a corner aren't neighbours. Any longer side is kept, though its ends may
   round to the same corner. Cells that share a corner round it alike.
