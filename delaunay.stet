@@ -62,7 +62,8 @@ pub type Contour = contours.Contour
 pub type Refusal =
   | unknown_point(PointId)
   | pinned_to_itself(PointId)
-  | would_cross(Pin)  // One of the pins that's in the way.
+  | would_cross(Pin)   // One of the pins that's in the way.
+  | junction(PointId)  // It has three pins or more, so there's no telling which line to keep.
 
 Refusal is Shown {
   fn text(self) -> Text {
@@ -70,6 +71,7 @@ Refusal is Shown {
       :unknown_point(id) => "point {id} isn't in the mesh"
       :pinned_to_itself(id) => "point {id} can't be pinned to itself"
       :would_cross(pin) => "that would cross the pin between points {pin.from} and {pin.to}"
+      :junction(id) => "point {id} is a junction of three pins or more"
     }
   }
 }
@@ -212,6 +214,22 @@ pub fn Mesh.remove(edit self, id: PointId) -> T? {
   take entry.value
 }
 
+// Removes a point and its pins, and returns its value. If it was pinned to exactly two others, they
+// are pinned to each other. It's refused if that would cross a pin, or if it has more than two.
+pub fn Mesh.dissolve(edit self, id: PointId) -> T fails Refusal {
+  if not @entries.has(id) { fail :unknown_point(id) }
+  partners = @pinned_to(id)
+  if partners.size > 2 { fail :junction(id) }
+
+  // The point's own pins each share an end with the new one, so they can't be in its way.
+  gap = if partners is [a, b] and not @has_pin(a, b) { some((a, b)) } else { none }
+  if gap is some((a, b)) and @obstacle_between(a, b) is some(pin) { fail :would_cross(pin) }
+
+  value = @remove(id) else panic("it's in the mesh")
+  if gap is some((a, b)) { @add_pin(a, b) }
+  value
+}
+
 // Moves a point along with its pins, and leaves any repeats of it where they are. Only the place
 // where it ends up matters, and not what lies on the way.
 pub fn Mesh.move(edit self, id: PointId, to: Point) fails Refusal {
@@ -263,16 +281,16 @@ pub fn Mesh.pin(edit self, a: PointId, b: PointId) fails Refusal {
   claim if fails :pinned_to_itself(id) { id == a and id == b }
   claim if fails :would_cross(pin) { @position(b) is some(goal) and @blocks(pin, a, goal) }
 
-  start = @position(a) else fail :unknown_point(a)
-  goal = @position(b) else fail :unknown_point(b)
+  if not @entries.has(a) { fail :unknown_point(a) }
+  if not @entries.has(b) { fail :unknown_point(b) }
   if a == b { fail :pinned_to_itself(a) }
   if @has_pin(a, b) { return }
+  if @obstacle_between(a, b) is some(pin) { fail :would_cross(pin) }
+  @add_pin(a, b)
+}
 
-  // It's quicker to walk from the end that has fewer edges.
-  is_reversed = @shown().graph.is_busier(@entries[a].vertex, @entries[b].vertex)
-  obstacle = if is_reversed { @obstacle(b, start, a) } else { @obstacle(a, goal, b) }
-  if obstacle is some(pin) { fail :would_cross(pin) }
-
+// Pins two points that aren't pinned yet, and have no obstacle between them.
+fn Mesh.add_pin(edit self, a: PointId, b: PointId) {
   @partners.get_or_insert(a, []).push(b)
   @partners.get_or_insert(b, []).push(a)
   @lay(a, b)
@@ -495,6 +513,16 @@ fn Mesh.blend_by<T: Owned, R: Owned, E>(
 // The triangulation that the user sees.
 fn Mesh.shown(self) -> read Triangulation {
   if @constrained is some(constrained) { constrained } else { @plain }
+}
+
+// A pin that would be crossed by one between two points.
+fn Mesh.obstacle_between(self, a: PointId, b: PointId) -> Pin? {
+  // It's quicker to walk from the end that has fewer edges.
+  if @shown().graph.is_busier(@entries[a].vertex, @entries[b].vertex) {
+    @obstacle(b, @entries[a].position, a)
+  } else {
+    @obstacle(a, @entries[b].position, b)
+  }
 }
 
 // A pin that would be crossed by one from `anchor` to the point `other`, if that were at `goal`.

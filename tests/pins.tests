@@ -5,7 +5,7 @@ import ./rules { at, expect_sound }
 // West, east, south and north. Left alone, the mesh joins south to north.
 const kite: List<Point> = [at(-8, 0), at(8, 0), at(0, -1), at(0, 1)]
 
-fn held(mesh: Mesh<Int>) -> List<(Point, Point)> {
+pub fn held(mesh: Mesh<Int>) -> List<(Point, Point)> {
   mesh.edges().filter(edge => edge.is_pinned).map(edge => (edge.from, edge.to)).sorted()
 }
 
@@ -110,4 +110,5 @@ test "a refusal says what's wrong" {
   expect "{Refusal.pinned_to_itself(4)}" == "point 4 can't be pinned to itself"
   expect "{Refusal.would_cross(Pin { from: 1, to: 2 })}"
     == "that would cross the pin between points 1 and 2"
+  expect "{Refusal.junction(4)}" == "point 4 is a junction of three pins or more"
 }
