@@ -22,6 +22,10 @@ fn Model.position(self, id: PointId) -> Point {
 
 fn Model.has_pin(self, a: PointId, b: PointId) -> Bool { @pins.has((min(a, b), max(a, b))) }
 
+fn Model.partners(self, id: PointId) -> List<PointId> {
+  @marks.map(mark => mark.id).filter(other => @has_pin(id, other))
+}
+
 fn Model.segments(self) -> List<(Point, Point)> {
   @pins.map(((from, to)) => (@position(from), @position(to)))
 }
@@ -50,6 +54,24 @@ fn Pair.remove(edit self, index: Int) {
   mark = @model.marks.remove(index)
   @model.pins.retain(((from, to)) => from != mark.id and to != mark.id)
   expect @mesh.remove(mark.id) == mark.value
+}
+
+fn Pair.dissolve(edit self, index: Int) {
+  mark = @model.marks[index]
+  partners = @model.partners(mark.id)
+  if partners.size >= 3 {
+    expect @mesh.dissolve(mark.id) fails :junction(named) and named == mark.id
+    return
+  }
+
+  var wanted = copy @model
+  wanted.marks.remove(index)
+  wanted.pins.retain(((from, to)) => from != mark.id and to != mark.id)
+  if partners is [a, b] { wanted.pins.push_unique((a, b)) }
+  @attempt(wanted, (edit mesh) => {
+    value = mesh.dissolve(mark.id)
+    expect value == mark.value
+  })
 }
 
 fn Pair.move(edit self, index: Int, to: Point) {
@@ -91,10 +113,11 @@ fn Pair.edit_at_random(edit self, layout: Layout, size: Int, edit rng: Rng) {
   count = @model.marks.size
   if count == 0 { return @insert(layout.pick(edit rng), 0) }
   index = rng.below(count)
-  match rng.below(10) {
+  match rng.below(11) {
     0..=1 => @move(index, layout.pick(edit rng))
     2..=4 => @pin(@model.marks[index].id, @model.marks[rng.below(count)].id)
     5 if not @model.pins.is_empty() => @unpin(rng.below(@model.pins.size))
+    10 if rng.below(2 * size) < count => @dissolve(index)
     _ if rng.below(2 * size) < count => @remove(index)
     6 => @insert_all(layout.picks(rng.below(4), edit rng).map(place => (place, rng.below(1000))))
     else => @insert(layout.pick(edit rng), rng.below(1000))
@@ -108,7 +131,7 @@ fn Pair.expect_agreement(self) {
     expect @mesh.position(mark.id) == mark.position and @mesh.value(mark.id) == mark.value
     repeats = marks.filter(other => other.position == mark.position)
     expect @mesh.points_at(mark.position) == repeats.map(other => other.id)
-    partners = marks.map(other => other.id).filter(other => @model.has_pin(mark.id, other))
+    partners = @model.partners(mark.id)
     expect @mesh.pinned_to(mark.id) == partners
     expect marks.all(other => @mesh.has_pin(mark.id, other.id) == partners.has(other.id))
   }
@@ -183,12 +206,31 @@ test "long pins through a crowd keep the rules" (layout: Layout, seed: u32) {
   }
 }
 
+// Random edits seldom pick a point that has just two pins, and here most do.
+test "tangled lines keep the rules as their points are dissolved" (layout: Layout, seed: u32) {
+  var rng = random.new(seed), pair = Pair { mesh: Mesh.new() }
+  for i, position in layout.picks(25, edit rng) { pair.insert(position, i) }
+  ids = pair.mesh.ids()
+  for _ in 0..100 {
+    (a, b) = (ids[rng.below(ids.size)], ids[rng.below(ids.size)])
+    if [a, b].all(id => pair.model.partners(id).size < 2) { pair.pin(a, b) }
+  }
+
+  for _ in ids {
+    pair.dissolve(rng.below(pair.model.marks.size))
+    pair.expect_agreement()
+    pair.expect_neighbours(layout.pick(edit rng))
+    pair.expect_surface(layout, edit rng)
+  }
+}
+
 // Each of these is made on a copy of the pair, and so starts from the same mesh.
 fn Pair.try_every_edit(self, places: [Point]) {
   for place in places { @try_edit((edit pair) => pair.insert(place, 0)) }
   for index in 0..@model.pins.size { @try_edit((edit pair) => pair.unpin(index)) }
   for index, mark in @model.marks {
     @try_edit((edit pair) => pair.remove(index))
+    @try_edit((edit pair) => pair.dissolve(index))
     for place in places { @try_edit((edit pair) => pair.move(index, place)) }
     for other in @model.marks { @try_edit((edit pair) => pair.pin(mark.id, other.id)) }
   }
@@ -216,6 +258,24 @@ test "every edit of every small mesh keeps the rules" {
       var pinned = copy pair
       pinned.pin(from.id, to.id)
       pinned.try_every_edit(places)
+    }
+  }
+}
+
+// The line's points are repeats of the grid's, and may be repeats of each other.
+test "every line of three points on a small grid dissolves by the rules, beside any other pin" {
+  places = List.filled_by(9, i => at(i % 3, i / 3))
+  var pair = Pair { mesh: Mesh.new() }
+  line: List<Point> = [places[each(0..9)], places[each(0..9)], places[each(0..9)]]
+  for i, place in line + places { pair.insert(place, i) }
+  ids = pair.mesh.ids()
+  pair.pin(ids[0], ids[1])
+  pair.pin(ids[1], ids[2])
+  for i in line.size..ids.size {
+    for j in line.size..i {
+      var pinned = copy pair
+      pinned.pin(ids[i], ids[j])
+      pinned.try_edit((edit tried) => tried.dissolve(1))
     }
   }
 }
