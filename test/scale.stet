@@ -195,6 +195,63 @@ fn mast(count: Int) {
   check(mesh.edges().count(edge => edge.is_pinned) == count, "each pin holds one edge")
 }
 
+// Dissolves points that each have two pins. That may take at most three times as long as removing
+// them and pinning their neighbours. Each time is the best of three, since the machine may be busy.
+fn dissolve_each(what: Str, mesh: Mesh<F64>, ids: [PointId]) {
+  var dissolving = 1h, by_hand = 1h
+  for _ in 0..3 {
+    var dissolved = copy mesh, mended = copy mesh
+    start = Clock.monotonic()
+    for id in ids {
+      _ = dissolved.dissolve(id) catch e { panic("{e}") }
+    }
+
+    halfway = Clock.monotonic()
+    for id in ids {
+      ends = mended.pinned_to(id)
+      _ = mended.remove(id)
+      mended.pin(ends[0], ends[1]) catch e { panic("{e}") }
+    }
+
+    by_hand = min(by_hand, Clock.monotonic() - halfway)
+    dissolving = min(dissolving, halfway - start)
+    check(dissolved.pins().size == 1, "the line is still joined")
+    check(dissolved.edges() == mended.edges(), "both ways give the same mesh")
+  }
+
+  Console.print("{what.pad_end(52)}{dissolving.ms()} ms, and {by_hand.ms()} ms by hand")
+  check(dissolving <= by_hand * 3, "\"{what}\" costs about as much as removing and pinning")
+}
+
+// A kerb wanders across scattered ground, and is thinned out in any order.
+fn kerb(count: Int) {
+  var rng = random.new(1), mesh = Mesh<F64>.new()
+  _ = mesh.insert_all(List.filled_by(count, _ => (anywhere(edit rng), 0.0)))
+  readings = count / 10
+  step = max_coordinate / readings
+  line = mesh.insert_all(List.filled_by(readings, i => (at(i * step, rng.below(3) * step), 0.0)))
+  for i in 1..readings {
+    mesh.pin(line[i - 1], line[i]) catch e { panic("{e}") }
+  }
+
+  var inner = copy line[1..readings - 1]
+  rng.shuffle(edit inner)
+  dissolve_each("kerb: dissolve all but its ends", mesh, inner)
+}
+
+// A wild reading is joined to a whole row. The new pin would cut all those edges if it came first.
+fn spike(count: Int) {
+  var mesh = Mesh<F64>.new()
+  _ = mesh.insert_all(List.filled_by(count, i => (at(i, 0), 0.0)))
+  tip = mesh.insert(at(5, max_coordinate), 0.0)
+  for x in [0, count] {
+    end = mesh.insert(at(x, 1), 0.0)
+    mesh.pin(end, tip) catch e { panic("{e}") }
+  }
+
+  dissolve_each("spike: dissolve its tip", mesh, [tip])
+}
+
 // A logger that stood still gives the same position again and again.
 fn repeats(count: Int) {
   var mesh = Mesh<F64>.new()
@@ -249,6 +306,8 @@ fn main() {
   plot(count)
   wheel(count)
   mast(count / 4)
+  kerb(count)
+  spike(count)
   piles(5 * count)
   repeats(5 * count)
 }
