@@ -102,6 +102,8 @@ pub type Mesh<T: Owned> {
   }
   // A point whose pins have all gone takes no memory for them.
   claim every _, others in @partners { not others.is_empty() }
+  // No pin is listed twice, so a point has as many pins as its list has items.
+  claim lists_once(@partners)
   // No edit makes pins cross, as long as walks find them. That they do is only tested.
   claim every pub method except [value] {
     if (old self).pins_are_apart() and (old self).walks_find_pins() { @pins_are_apart() }
@@ -217,16 +219,76 @@ pub fn Mesh.remove(edit self, id: PointId) -> T? {
 // Removes a point and its pins, and returns its value. If it was pinned to exactly two others, they
 // are pinned to each other. It's refused if that would cross a pin, or if it has more than two.
 pub fn Mesh.dissolve(edit self, id: PointId) -> T fails Refusal {
+  claim if fails {
+    identical(self, old self)
+  } else {
+    @position(id) is none and identical(some(result), (old self).value(id))
+  }
+
+  claim @keeps_other_points(old self, id)
+  claim if succeeds {
+    every a: PointId {
+      every b: PointId {
+        @has_pin(a, b)
+          == (((old self).has_pin(a, b) and a != id and b != id) or (old self).links(id, a, b))
+      }
+    }
+  }
+
+  // Whatever the point's pins were, no line through it is broken, and at most one pin is new.
+  claim if succeeds {
+    every a in (old self).pinned_to(id) {
+      every b in (old self).pinned_to(id) { a == b or @has_pin(a, b) }
+    }
+  }
+
+  claim every a: PointId {
+    every b: PointId {
+      if @has_pin(a, b) and not (old self).has_pin(a, b) { @adds_no_other_pin(old self, a, b) }
+    }
+  }
+
+  // It's refused only for a reason that's true.
+  claim (fails :unknown_point(_)) == ((old self).position(id) is none)
+  claim (fails :junction(_)) == (old self).is_junction(id)
+  claim if fails :unknown_point(named) | :junction(named) { named == id }
+  claim never fails :pinned_to_itself(_)
+  claim if fails :would_cross(pin) {
+    @pinned_to(id) is [a, b] and @blocks(pin, a, @place(b)) and pin.from != id and pin.to != id
+  }
+
   if not @entries.has(id) { fail :unknown_point(id) }
   partners = @pinned_to(id)
-  if partners.size > 2 { fail :junction(id) }
+  if partners.size > 2 {
+    prove partners[0] < partners[1] < partners[2]
+    prove @has_pin(id, partners[0]) and @has_pin(id, partners[1]) and @has_pin(id, partners[2])
+    fail :junction(id)
+  }
+
+  prove not @is_junction(id)
+  prove every a: PointId {
+    every b: PointId {
+      @links(id, a, b) == (partners == [a, b] or partners == [b, a])
+    }
+  }
 
   // The point's own pins each share an end with the new one, so they can't be in its way.
   gap = if partners is [a, b] and not @has_pin(a, b) { some((a, b)) } else { none }
-  if gap is some((a, b)) and @obstacle_between(a, b) is some(pin) { fail :would_cross(pin) }
+  if gap is some((a, b)) and @obstacle_between(a, b) is some(pin) {
+    prove pin.from != a and pin.from != b and pin.to != a and pin.to != b
+    prove @has_pin(pin.from, pin.to) and @has_pin(pin.to, pin.from)
+    prove not partners.has(pin.from) and not partners.has(pin.to)
+    fail :would_cross(pin)
+  }
 
   value = @remove(id) else panic("it's in the mesh")
-  if gap is some((a, b)) { @add_pin(a, b) }
+  prove every other: PointId { other == id or @place(other) == (old self).place(other) }
+  prove if (old self).pins_are_apart() { @pins_are_apart() }
+  if gap is some((a, b)) {
+    prove if (old self).has_room(a, b) { @has_room(a, b) }
+    @add_pin(a, b)
+  }
+
   value
 }
 
@@ -241,6 +303,7 @@ pub fn Mesh.move(edit self, id: PointId, to: Point) fails Refusal {
   claim (fails :unknown_point(_)) == (@position(id) is none)
   claim if fails :unknown_point(unknown) { unknown == id }
   claim never fails :pinned_to_itself(_)
+  claim never fails :junction(_)
   claim if fails :would_cross(pin) {
     pin.from != id and pin.to != id and any partner in @pinned_to(id) { @blocks(pin, partner, to) }
   }
@@ -279,6 +342,7 @@ pub fn Mesh.pin(edit self, a: PointId, b: PointId) fails Refusal {
   // It's refused only for a reason that's true.
   claim if fails :unknown_point(id) { (id == a or id == b) and @position(id) is none }
   claim if fails :pinned_to_itself(id) { id == a and id == b }
+  claim never fails :junction(_)
   claim if fails :would_cross(pin) { @position(b) is some(goal) and @blocks(pin, a, goal) }
 
   if not @entries.has(a) { fail :unknown_point(a) }
@@ -289,8 +353,13 @@ pub fn Mesh.pin(edit self, a: PointId, b: PointId) fails Refusal {
   @add_pin(a, b)
 }
 
-// Pins two points that aren't pinned yet, and have no obstacle between them.
+// Pins two points that have no obstacle between them.
 fn Mesh.add_pin(edit self, a: PointId, b: PointId) {
+  proved require a != b, @entries.has(a), @entries.has(b), not @has_pin(a, b)
+  claim @has_pin(a, b) and @has_pin(b, a) and @keeps_other_pins(old self, a, b)
+  claim identical(@entries, old @entries) and identical(@plain, old @plain)
+  claim if (old self).pins_are_apart() and (old self).has_room(a, b) { @pins_are_apart() }
+
   @partners.get_or_insert(a, []).push(b)
   @partners.get_or_insert(b, []).push(a)
   @lay(a, b)
@@ -316,6 +385,8 @@ fn forget(edit partners: Map<PointId, List<PointId>>, id: PointId, partner: Poin
     }
   }
 
+  claim if lists_once(old partners) { lists_once(partners) }
+
   partners[id].retain(other => other != partner)
   if partners[id].is_empty() { partners.swap_remove(id) }
 }
@@ -329,6 +400,7 @@ pub fn Mesh.has_pin(self, a: PointId, b: PointId) -> Bool {
 // The points that one is pinned to, oldest first.
 pub fn Mesh.pinned_to(self, id: PointId) -> List<PointId> {
   claim every other: PointId { result.has(other) == @has_pin(id, other) }
+  claim every i in 1..result.size { result[i - 1] < result[i] }
 
   (@partners.get(id) else return []).sorted()
 }
@@ -517,6 +589,9 @@ fn Mesh.shown(self) -> read Triangulation {
 
 // A pin that would be crossed by one between two points.
 fn Mesh.obstacle_between(self, a: PointId, b: PointId) -> Pin? {
+  claim if result is some(pin) { @blocks(pin, a, @place(b)) }
+  claim if result is none and @walks_find_pins() { @has_room(a, b) }
+
   // It's quicker to walk from the end that has fewer edges.
   if @shown().graph.is_busier(@entries[a].vertex, @entries[b].vertex) {
     @obstacle(b, @entries[a].position, a)
@@ -626,6 +701,28 @@ spec fn Mesh.keeps_other_pins(self, before: Mesh<T>, from: PointId, to: PointId)
   }
 }
 
+// Whether every pin was there before, apart from one between `from` and `to`.
+spec fn Mesh.adds_no_other_pin(self, before: Mesh<T>, from: PointId, to: PointId) -> Bool {
+  every pin: Pin {
+    if @is_listed(pin) { pin == Pin.between(from, to) or before.is_listed(pin) }
+  }
+}
+
+// Whether a point is pinned to two different points, and to no others.
+spec fn Mesh.links(self, id: PointId, a: PointId, b: PointId) -> Bool {
+  a != b and @has_pin(id, a) and @has_pin(id, b) and not @is_junction(id)
+}
+
+spec fn Mesh.is_junction(self, id: PointId) -> Bool {
+  any a: PointId {
+    any b: PointId {
+      any c: PointId {
+        a < b < c and @has_pin(id, a) and @has_pin(id, b) and @has_pin(id, c)
+      }
+    }
+  }
+}
+
 // Whether a pin exists, and the segment from a point to a position would cross it.
 spec fn Mesh.blocks(self, pin: Pin, anchor: PointId, goal: Point) -> Bool {
   @has_pin(pin.from, pin.to) and crosses(@place(anchor), goal, @place(pin.from), @place(pin.to))
@@ -638,6 +735,15 @@ spec fn Mesh.is_clear(self, anchor: PointId, goal: Point, other: PointId) -> Boo
       if lists(@partners, a, b) and a != other and b != other {
         not crosses(@place(anchor), goal, @place(a), @place(b))
       }
+    }
+  }
+}
+
+// Whether a pin between two points would cross no other.
+spec fn Mesh.has_room(self, from: PointId, to: PointId) -> Bool {
+  every a: PointId {
+    every b: PointId {
+      if lists(@partners, a, b) { not crosses(@place(from), @place(to), @place(a), @place(b)) }
     }
   }
 }
@@ -671,4 +777,8 @@ spec fn Mesh.is_listed(self, pin: Pin) -> Bool { pin.from < pin.to and @has_pin(
 
 spec fn lists(partners: Map<PointId, List<PointId>>, a: PointId, b: PointId) -> Bool {
   partners.get(a) is some(others) and others.has(b)
+}
+
+spec fn lists_once(partners: Map<PointId, List<PointId>>) -> Bool {
+  every _, others in partners { others.all_distinct(other => other) }
 }

@@ -7,15 +7,21 @@ pub type Change<T: Owned> =
   | insert(Point, T)
   | insert_all(List<(Point, T)>)
   | remove(PointId)
+  | dissolve(PointId)
   | move(PointId, Point)
   | pin(PointId, PointId)
   | unpin(PointId, PointId)
 
 fn apply<T: Owned>(edit mesh: Mesh<T>, take change: Change<T>) {
+  claim every id: PointId {
+    if (old mesh).has_retired(id) { mesh.has_retired(id) }
+  }
+
   match take change {
     :insert(position, value) => _ = mesh.insert(position, value)
     :insert_all(points) => _ = mesh.insert_all(points)
     :remove(id) => _ = mesh.remove(id)
+    :dissolve(id) => _ = mesh.dissolve(id) catch _ {}
     :move(id, to) => mesh.move(id, to) catch _ {}
     :pin(a, b) => mesh.pin(a, b) catch _ {}
     :unpin(a, b) => _ = mesh.unpin(a, b)
