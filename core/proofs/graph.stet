@@ -54,8 +54,10 @@ pub proof fn a_flawed_edge_is_a_diagonal(graph: Graph, edge: Edge) {
   spec (a, b) = (graph.from(edge), graph.from(twin))
   spec (left, right) = (graph.from(graph.before(edge)), graph.from(graph.before(twin)))
 
-  // Each of the two triangles has three different corners.
+  // The triangle on the left has three different corners.
   geometry.every_corner_turns_left(a, b, left)
+
+  // So has the one on the right.
   geometry.every_corner_turns_left(b, a, right)
 
   // The two far corners differ as well, since a flip would put them in one triangle.
