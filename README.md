@@ -86,6 +86,7 @@ smoothly, such as rainfall, since it has no creases along the edges.
 | `insert_all(pairs)` | The same for a list of `(position, value)`. Use it to load data, above all a grid. |
 | `move(id, position)` | Moves a point, and its pins follow. Fails with a `Refusal` if they'd cross another. |
 | `remove(id)` | Removes a point and its pins, and returns its value. |
+| `dissolve(id)` | The same, but if the point was pinned to exactly two others, pins those to each other. Fails with a `Refusal` if it's a `junction` of three pins or more, if the new pin would cross another, or if it isn't in the mesh. |
 | `pin(a, b)`, `unpin(a, b)` | Keeps the segment between two points in the mesh, or releases it. `pin` fails with a `Refusal` if it would cross another. |
 | `size()`, `ids()`, `position(id)`, `value(id)`, `points_at(position)` | Read the points. A value can be edited in place. |
 | `pins()`, `pinned_to(id)`, `has_pin(a, b)` | Read the pins. |
@@ -96,6 +97,11 @@ smoothly, such as rainfall, since it has no creases along the edges.
 | `spot(position)`, `blend_spot(position, blend)` | What a position is `on` and its linear `weights`, or your blend of the values by them. Both are none outside the hull. |
 | `section(from, to, height_of)` | A segment's stations in order: its ends, the vertices on it and the edges that it crosses, leaving out what's outside the hull. Each has a `position`, a `distance`, a `height` and `is_pinned`. |
 | `contours(levels, height_of)` | Each level's lines, in the order asked. A line has `corners`, with the high side on its left, and either `is_closed` or runs from the hull to the hull. A vertex that's just on the level is high. |
+
+**Prefer `dissolve` to `remove`** when you drop a bad reading from a pinned line, such as a crest or
+a kerb. Removal leaves a gap in the line, where the surface may fall to the ground on either side.
+Use `remove` if you mean to break the line, or to take out a junction with all its arms. Only the
+point's own pins count, and not a repeat's or one that just passes through it.
 
 - **Coordinates** are whole numbers from -1,000,000,000 to 1,000,000,000, in queries too, so choose
   a small unit. Millimetres span 2,000 km. `Point.of(x, y)` returns none if a number is out of
@@ -114,7 +120,8 @@ smoothly, such as rainfall, since it has no creases along the edges.
 
 With a million scattered points, on one core, a point takes about 1 µs in `insert_all`, 4 µs to
 insert by itself, 5 µs to interpolate, and 14 µs to move once there's a pin. The first pin copies
-the triangulation, and from then on each edit updates both.
+the triangulation, and from then on each edit updates both. Dissolving a point costs about what a
+removal and a pinning do together.
 
 An edit costs more if it changes many edges, or is beside a vertex that has many edges. Inserting a
 grid row by row changes a row of edges each time, which `insert_all` avoids. A removal or an
@@ -154,13 +161,16 @@ The proofs are about calls that return. That edits and queries do is only tested
 claim on your function that calls the mesh, and they're proved again for it. They're about the
 mesh's record of its points and pins. That the triangles follow that record is only tested.
 - `insert` and `insert_all` store each point under an id that has never been used, `move` puts the
-  point where you asked with its value, and `remove` returns its value. No edit changes another
-  point's position or value. For F64, it's also proved that a removed point never comes back.
-- `pin` and `unpin` change just their own pin, `remove` drops just its point's pins, and the other
-  edits change none. Every pin joins two points of the mesh, and `pins()` lists each one.
-- A refused `move` or `pin` changes nothing, and its reason is true: the id isn't in the mesh, both
-  ids are the same, or the segments would cross. That the pin which it names still exists is checked
-  on every such refusal.
+  point where you asked with its value, and `remove` and `dissolve` take it out and return its
+  value. No edit changes another point's position or value. For F64, it's also proved that a removed
+  point never comes back.
+- `pin` and `unpin` change just their own pin, `remove` drops just its point's pins, and inserting
+  and moving change none. Every pin joins two points of the mesh, and `pins()` lists each one.
+- `dissolve` drops just its point's pins. If there were two, their other ends are then pinned to
+  each other, and it adds no other pin. It always refuses a point that has three or more.
+- A refused `move`, `pin` or `dissolve` changes nothing, and its reason is true: the id isn't in the
+  mesh, both ids are the same, the point is a junction, or the segments would cross. That the pin
+  which it names still exists is checked on every refusal for crossing.
 - No edit makes two pins cross, provided that the walk along a segment meets every pin in its way.
   That it does is only tested.
 - `pin` and `unpin` leave alone the triangulation from which cells and weights are read.
@@ -208,12 +218,14 @@ answers are rounded well.
   those of a mesh that's built in another order. Every pattern of low, level and high vertices is
   contoured on a 3 by 3 grid.
 - Every single edit is tried on every set of points in a 3 by 3 grid, with no pin and with each one.
+  Every line of three points on that grid is dissolved beside each other pin, and random tangles of
+  lines are dissolved a point at a time.
 - Tests check that a rebuild happens on the large inputs that need it, and not on small ones. Others
   count a pin's work across random outlines, and beside a vertex that has many edges.
 - test/scale.stet fails if a job on a large mesh takes over 200 µs a point, or one on half a million
-  repeats takes over 12 µs. test/surface.stet fails if a spot costs far more than an interpolation,
-  a section from outside far more than a short one inside, or 200 levels over 20 times as much as
-  one.
+  repeats takes over 12 µs, or if dissolving takes over three times as long as removing and pinning.
+  test/surface.stet fails if a spot costs far more than an interpolation, a section from outside far
+  more than a short one inside, or 200 levels over 20 times as much as one.
 
 ## What's checked at run time
 
