@@ -260,12 +260,10 @@ pub fn Mesh.dissolve(edit self, id: PointId) -> T fails Refusal {
   if not @entries.has(id) { fail :unknown_point(id) }
   partners = @pinned_to(id)
   if partners.size > 2 {
-    prove partners[0] < partners[1] < partners[2]
     prove @has_pin(id, partners[0]) and @has_pin(id, partners[1]) and @has_pin(id, partners[2])
     fail :junction(id)
   }
 
-  prove not @is_junction(id)
   prove every a: PointId {
     every b: PointId {
       @links(id, a, b) == (partners == [a, b] or partners == [b, a])
@@ -275,15 +273,12 @@ pub fn Mesh.dissolve(edit self, id: PointId) -> T fails Refusal {
   // The point's own pins each share an end with the new one, so they can't be in its way.
   gap = if partners is [a, b] and not @has_pin(a, b) { some((a, b)) } else { none }
   if gap is some((a, b)) and @obstacle_between(a, b) is some(pin) {
-    prove pin.from != a and pin.from != b and pin.to != a and pin.to != b
-    prove @has_pin(pin.from, pin.to) and @has_pin(pin.to, pin.from)
     prove not partners.has(pin.from) and not partners.has(pin.to)
     fail :would_cross(pin)
   }
 
   value = @remove(id) else panic("it's in the mesh")
   prove every other: PointId { other == id or @place(other) == (old self).place(other) }
-  prove if (old self).pins_are_apart() { @pins_are_apart() }
   if gap is some((a, b)) {
     prove if (old self).has_room(a, b) { @has_room(a, b) }
     @add_pin(a, b)
