@@ -157,9 +157,10 @@ The proofs are about calls that return. That edits and queries do is only tested
   and from whichever end it's seen, and never turns a triangle over.
 - Before it's rounded, the corner that's worked out for three points is equally far from them.
 
-**Points and pins.** These are proved for meshes of Int, F64 and Text. For a type of your own, put a
-claim on your function that calls the mesh, and they're proved again for it. They're about the
-mesh's record of its points and pins. That the triangles follow that record is only tested.
+**Points and pins.** These are about the mesh's record of its points and pins. That the triangles
+follow that record is only tested. They're proved for meshes of Int, F64 and Text. For a type of
+your own, state the rule that you rely on as a claim on your function that calls the mesh. Only the
+rules that your claim needs are then proved for that type.
 - `insert` and `insert_all` store each point under an id that has never been used, `move` puts the
   point where you asked with its value, and `remove` and `dissolve` take it out and return its
   value. No edit changes another point's position or value. For F64, it's also proved that a removed
@@ -173,30 +174,34 @@ mesh's record of its points and pins. That the triangles follow that record is o
   which it names still exists is checked on every refusal for crossing.
 - No edit makes two pins cross, provided that the walk along a segment meets every pin in its way.
   That it does is only tested.
-- `pin` and `unpin` leave alone the triangulation from which cells and weights are read.
+- Pins don't affect cells or interpolation. It's proved that `pin` and `unpin` leave alone the
+  triangulation that has no pins. That cells and interpolation read that one is only tested.
 
 **Triangles.** An edit first cuts or fills some triangles, and then flips edges. The proofs cover
-the flips, and suppose that they start from counterclockwise triangles that are properly linked.
+the flips, and suppose that they start from counterclockwise triangles that are properly linked. A
+flip swaps the edge between two triangles for the other diagonal.
 - Flips keep the triangles that way, keep the mesh's outline, and never move a pinned edge.
-- The loop of flips that ends a removal, a pinning or an unpinning leaves every unpinned edge
-  locally Delaunay, if it's given each one that isn't, and doesn't give way to a rebuild.
-- Releasing a pin from a constrained Delaunay triangulation leaves another, in which the other pins
-  hold the same edges, unless it rebuilds the mesh. That `unpin` releases the right edges is only
-  tested.
-- In any mesh, each triangle that `triangles()` lists is counterclockwise and has some area.
+- The flips after a removal or a pinning leave every unpinned edge locally Delaunay, provided that
+  they're told of each edge that wasn't.
+- If the mesh was constrained Delaunay, it still is after `unpin`, and the other pins hold the same
+  edges. That `unpin` releases the right edges is only tested.
 
-**The surface.** Each place is first worked out as exact amounts of two or three vertices, and the
-proofs about places are about those amounts. Turning them into weights, coordinates and heights is
-only tested.
-- For a position inside an edge, the two amounts that weigh its ends are positive, and balance on
-  that position. The three for a triangle balance on it too, and add up to twice its area.
-- The place that's worked out for a section's crossing is on the section's line. It's strictly
-  inside the edge, if the edge leads from that line's left to its right.
-- A vertex is counted as high exactly if its mean is at or above the level. The place that's worked
-  out for a contour's corner is on its edge, and just at the level.
-- The loop that follows a contour stops only at an edge that has no triangle beyond it, or back
-  where it began. If the triangles are properly linked, and it begins on an edge from a high vertex
-  to a low one, then so is every edge that it crosses, and each step is across one triangle.
+A removal or an unpinning that takes too many flips builds the mesh again instead, and these proofs
+don't cover that.
+
+**The surface.** Each place is first worked out exactly, as a mix of two or three vertices, and the
+proofs are about the formulas for that mix. It's only tested that they're given the right vertices
+and heights, including the mean of repeats, and that the mix is then turned into the right weights,
+coordinates and heights.
+- A spot's mix of the ends of an edge, or the corners of a triangle, gives back its position. On an
+  edge, both ends have a positive share.
+- Where a section crosses an edge, the place is on the section's line, and strictly inside the edge.
+- A vertex is counted as high exactly if its height is at or above the level. A contour's corner is
+  on its edge, and just at the level.
+- A contour is followed until it reaches the hull or comes back to its start. It goes one triangle
+  at a time, and crosses only edges between a high vertex and a low one. This supposes that the
+  triangles are properly linked, and that it starts on such an edge. That an open line also starts
+  on the hull, and that `is_closed` is right, are only tested.
 
 ## What's only tested
 
@@ -228,6 +233,9 @@ answers are rounded well.
   more than a short one inside, or 200 levels over 20 times as much as one.
 
 ## What's checked at run time
+
+On every call, `triangles()` checks that each triangle is counterclockwise and has some area, and
+lists only those that pass.
 
 These would only fail through a bug in the package, and then panic.
 - Laying a pin never cuts an edge that another pin holds.
