@@ -65,3 +65,66 @@ of points. Times are from an optimized build, on one core.
 - **A dissolve whose new pin would cross another is refused.** That's the open question in NOTES.md.
   It named a true obstacle and changed nothing in every run. The bad reading stays until the caller
   deals with it.
+
+## 2027-01-07, a second review, at 014b377
+
+No wrong answer, lost point or panic was found. There are two more speed bugs, again on straight
+rows. The code hasn't changed since the review above, so what it lists still stands. Times are from
+an optimized build, and some were taken while other jobs ran.
+
+**What was tried**
+- 357 random runs on meshes of about 300 to 12,000 points were checked by a separate program, in
+  exact fractions. They made every edit, with long pins and removals in bulk, on roads, rings, rays,
+  spirals, combs, tracks, grids and chains, turned, stretched and pushed to the ends of the range.
+  Refusals, triangles, edges, nearest points, spots and sections all agreed. So did 3,200 cells,
+  whole and cut to rectangles, and 3,100 sets of weights, leaving out those with hundreds of
+  neighbours. Contours weren't compared again.
+- A new project used meshes of optional values, `unique` values and other meshes, a NaN, copies and
+  a `height_of` that fails. It ran, tested and released. The demo prints well-formed SVG.
+- Whole jobs were timed on 14 layouts of 60,000 points: loading line by line, pinning while loading,
+  moving every point and reading at random. So were pinning before loading, 1,000 parallel pins, and
+  reading beside a vertex that has many edges.
+
+### Bugs, worst first
+
+**1. Moving every point of a straight road, in order, takes minutes.**
+- *Input:* three rows of n points, at (1000 i, 0), (1000 i, 5000) and (1000 i, 10000), loaded row by
+  row in one `insert_all`. Then `move` each point by the same offset, oldest first, as when a survey
+  is corrected. In the pinned case, each point is first pinned to the next in its row.
+- *Right answer:* under a second for n = 20,000, as for the same moves in a shuffled order. At
+  n = 5,000, both orders were checked to leave the same edges. No point starts with more than six
+  edges, and README.md warns of inserting and removing in order, but not of moving.
+- *What it did:* no move was refused, but the time grows at least as n².
+
+  | Offset | Pins | n = 5,000 | 10,000 | 20,000 | 20,000, shuffled |
+  |-|-|-|-|-|-|
+  | (0, 10) | no | 2.1 s | 8.4 s | 47 s | 0.2 s |
+  | (0, 10) | yes | 5.9 s | 28 s | 140 s | 0.6 s |
+  | (3,000,000, 2,000,000) | no | 4.6 s | 26 s | 147 s | 0.2 s |
+
+**2. Near the end of a long pin, a spot costs hundreds of times as much as an interpolation.**
+- *Input:* the embankment in test/surface.stet just as it is, with 500,000 points and no noise. Ask
+  for the spots at (20 i, 4000 + 20 j), for i and j from 0 to 99. That's 2 m square, on the crest
+  and just inside its west end.
+- *Right answer:* about 0.03 s, as for `weights` at the same positions, since a spot "should cost
+  about what an interpolation does". README.md allows about five times that for this very layout.
+- *What it did:* it took 10 s, or 1 ms a spot, and 16 s at the east end. The same square takes
+  0.08 s when it's 20 m further in, so the test's random positions hardly ever see this. It grows
+  with the rows: 0.3 s for 20,000 points, and 1.9 s for 100,000. A raster of the first 3 m by 4 m,
+  at 10 mm, takes 51 s against 0.3 s. A section 1 mm long is as slow as a spot there, though its
+  cost "should follow the part of the mesh that it passes".
+
+  It needn't be a pin. Take 100,000 points at (100 i, 0), and one at (5,000,000, 5,000,000). A spot
+  or a 1 mm section at (5,000,000, 4,900,000) takes 0.7 ms. README.md warns that edits cost more
+  beside a vertex that has many edges, but not that reading does.
+
+### For the owner to decide
+- **After an undo from a copy, an old id can name a new point.** Copy a mesh, insert b, go back to
+  the copy and insert c. Then c has b's id, and `remove(b)` silently takes out c. It's the gap about
+  ids from another mesh, but `PointId`'s comment says that an id may be used with a copy.
+- **Pins that overlap along one row take cubic time.** On the road of bug 1, pin the middle row's
+  first point to each of the others in that row, from west to east. That takes 0.8 s for n = 500,
+  6 s for 1,000 and over a minute for 2,000. README.md allows overlaps, and doesn't warn of this.
+- **Interpolating between dense rows is slow.** In the gaps between two crossing rows of 30,000
+  points each, it takes about 2 ms a call, against README.md's 5 µs for scattered points. A position
+  there can have thousands of natural neighbours, so this may only need a warning.
