@@ -1,0 +1,72 @@
+// Times jobs on long, straight rows of points, at their full size, and checks their answers.
+// tests/rows.tests counts the work of the same jobs on smaller rows, in many more layouts.
+
+import delaunay { Mesh, Point, PointId }
+import random
+
+fn at(x: Int, y: Int) -> Point { Point.of(x, y) else panic("the layouts are in range") }
+
+fn check(is_true: Bool, what: Str) {
+  if not is_true { panic("it isn't true that {what}") }
+}
+
+fn timed(what: Str, limit: Duration, work: fn()) {
+  start = Clock.monotonic()
+  work()
+  taken = Clock.monotonic() - start
+  Console.print("{what.pad_end(52)}{taken.ms()} ms")
+  check(taken < limit, "\"{what}\" takes under {limit}")
+}
+
+// Three rows, with up to `noise` added to each y. Also returns the middle row, from west to east.
+fn road(length: Int, noise: Int = 0) -> (Mesh<Int>, List<PointId>) {
+  var rng = random.new(1), mesh = Mesh<Int>.new()
+  ids = mesh.insert_all(List.filled_by(3 * length, i => {
+    (at(i % length * 1000, i / length * 5000 + rng.below(noise + 1)), 0)
+  }))
+
+  (mesh, ids[length..2 * length])
+}
+
+type Order = eastward | westward | shuffled
+
+// Pins each point of a road's middle row to the next, and dissolves all but its ends.
+fn dissolved_kerb(length: Int, order: Order, limit: Duration, noise: Int = 0) -> Mesh<Int> {
+  var (mesh, kerb) = road(length, noise)
+  for i in 1..length {
+    mesh.pin(kerb[i - 1], kerb[i]) catch e { panic("{e}") }
+  }
+
+  var inner = copy kerb[1..length - 1], rng = random.new(2)
+  match order {
+    :eastward => {}
+    :westward => inner.reverse()
+    :shuffled => rng.shuffle(edit inner)
+  }
+
+  timed("kerb of {length}, noise {noise}: dissolve it {order}", limit, () => {
+    for id in inner {
+      _ = mesh.dissolve(id) catch e { panic("{e}") }
+    }
+  })
+
+  check(mesh.pins().size == 1 and mesh.has_pin(kerb[0], kerb[length - 1]), "its ends are pinned")
+  mesh
+}
+
+fn kerbs() {
+  short = dissolved_kerb(2000, :westward, 2s)
+  check(short.triangles().size == 4000 and short.edges().size == 8001, "the road is covered")
+  _ = dissolved_kerb(2000, :eastward, 2s, noise: 19)
+
+  long = dissolved_kerb(5000, :eastward, 10s)
+  edges = long.edges()
+  check(long.triangles().size == 10_000 and edges.size == 20_001, "the road is covered")
+  held = edges.filter(edge => edge.is_pinned).map(edge => (edge.from, edge.to))
+  check(held == [(at(0, 5000), at(4_999_000, 5000))], "the kerb is one edge")
+  for order in [Order.westward, :shuffled] {
+    check(dissolved_kerb(5000, order, 10s).edges() == edges, "the order leaves no trace")
+  }
+}
+
+fn main() { kerbs() }
