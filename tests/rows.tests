@@ -1,0 +1,63 @@
+// Counts the work of jobs on long rows, which are drawn at any angle, mirrored or not, and straight
+// or rough. test/rows.stet times the same jobs at their full size.
+
+import delaunay { Mesh, Point, PointId }
+import math { tau }
+import random { Rng }
+import ../core/geometry { twice_area }
+import ./rules { at, expect_sound }
+
+// Counting calls is slow, so each test draws just this many layouts.
+const surveys = 24
+
+// How a survey lies in the plane. A step along it is (cos, sin).
+data Survey { cos: F64, sin: F64, is_mirrored: Bool, noise: Int }
+
+// Half of these keep their rows exactly straight but for the noise, and rounding bends the rest.
+fn Survey.pick(edit rng: Rng) -> Survey {
+  angle = tau * rng.float()
+  exact: List<(F64, F64)> = [(1.0, 0.0), (0.0, 1.0), (-1.0, 0.0), (0.0, -1.0), (0.6, 0.8)]
+  (cos, sin) = if rng.chance(0.5) { exact[rng.below(5)] } else { (angle.cos(), angle.sin()) }
+  Survey { cos, sin, is_mirrored: rng.chance(0.5), noise: [0, 0, 1, 19, 50][rng.below(5)] }
+}
+
+fn whole(x: F64) -> Int { x.round().to_int() else panic("it's finite") }
+
+fn Survey.place(self, along: Int, across: Int) -> Point {
+  (x, y) = (F64(along), F64(if @is_mirrored { -across } else { across }))
+  at(whole(x * @cos - y * @sin), whole(x * @sin + y * @cos))
+}
+
+// A row of points that are 1,000 apart.
+fn Survey.row(self, length: Int, across: Int, edit rng: Rng) -> List<Point> {
+  List.filled_by(length, i => @place(1000 * i, across + rng.below(@noise + 1)))
+}
+
+fn load(edit mesh: Mesh<Int>, positions: [Point]) -> List<PointId> {
+  mesh.insert_all(positions.map(position => (position, 0)))
+}
+
+// A dissolve may have to replace an edge to each point beside the pins, but no more than that.
+fn dissolve_cheaply(edit mesh: Mesh<Int>, id: PointId) {
+  tested claim twice_area.calls.size <= 30 * (old mesh).size()
+
+  _ = mesh.dissolve(id)
+}
+
+test "a dissolve's work is in proportion to the rows beside its pins" {
+  var rng = random.new(each(0..surveys)), mesh = Mesh<Int>.new()
+  (survey, length) = (Survey.pick(edit rng), 400)
+  verges = survey.row(length, 0, edit rng) + survey.row(length, 10_000, edit rng)
+  _ = load(edit mesh, verges)
+
+  // What's left of a kerb, part of the way through any order of dissolves.
+  middle =
+    Survey { ..survey, noise: [0, survey.noise, 19][rng.below(3)] }.row(length, 5000, edit rng)
+  kept = [0, length - 1] + rng.sample([1, 2, length / 2, length / 2 + 1, length - 3, length - 2], 3)
+  line = kept.sorted().map(i => middle[i])
+  kerb = load(edit mesh, line)
+  for i in 1..kerb.size { mesh.pin(kerb[i - 1], kerb[i]) }
+
+  for id in rng.sample(kerb[1..4], 3) { dissolve_cheaply(edit mesh, id) }
+  expect_sound(mesh, verges + [line[0], line[4]], [(line[0], line[4])])
+}
