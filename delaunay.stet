@@ -277,14 +277,10 @@ pub fn Mesh.dissolve(edit self, id: PointId) -> T fails Refusal {
     fail :would_cross(pin)
   }
 
-  value = @remove(id) else panic("it's in the mesh")
-  prove every other: PointId { other == id or @place(other) == (old self).place(other) }
-  if gap is some((a, b)) {
-    prove if (old self).has_room(a, b) { @has_room(a, b) }
-    @add_pin(a, b)
-  }
-
-  value
+  // The new pin comes first. Otherwise the two sides of a long line would be joined to each other,
+  // only to be cut apart again.
+  if gap is some((a, b)) { @add_pin(a, b) }
+  @remove(id) else panic("it's in the mesh")
 }
 
 // Moves a point along with its pins, and leaves any repeats of it where they are. Only the place

@@ -7,7 +7,7 @@ import ./tests/model { expect_edits_agree }
 import ./tests/rules { at, expect_sound }
 
 // A mesh that's rebuilt whenever a removal or an unpinning needs any flip at all, and that plans
-// each side of every pin.
+// the sides of every pin that does.
 fn impatient_mesh() -> Mesh<Int> {
   Mesh { ..Mesh<Int>.new(), plain: Triangulation.new(patience: 0) }
 }

@@ -67,8 +67,13 @@ pub fn Triangulation.remove(edit self, vertex: Vertex) {
       pins = @holders[back.undirected()]
       @holders.swap_remove(back.undirected())
       @holders.swap_remove(forth.undirected())
-      @cut_out(vertex, spokes)
-      @pin(from, to, pins)
+      if spokes.all(spoke => @graph.has_triangle(spoke)) {
+        // Closing the hole without the pins could take k² flips, which laying them would undo.
+        @cut_through(spokes, @graph.after(back), to, pins)
+      } else {
+        @cut_out(vertex, spokes)
+        @pin(from, to, pins)
+      }
     }
     else => panic("pins that pass through one vertex are in line, since they don't cross")
   }
@@ -78,18 +83,19 @@ pub fn Triangulation.remove(edit self, vertex: Vertex) {
 // mustn't cross a pin.
 pub fn Triangulation.pin(edit self, a: Vertex, b: Vertex, pins: [Pin]) {
   (from, to) = @quieter_first(a, b)
-  var vertex = from, suspects = List<Edge>()
+  var vertex = from
   while vertex != to {
     var crossed = List<Edge>()
     reached = @next_stop(vertex, to, edge => crossed.push(edge))
+    if crossed.is_empty() {
+      @holders.get_or_insert(@edge_between(vertex, reached).undirected(), []).extend(pins)
+    } else {
+      // allow(may-not-terminate): a plan lacks the corners on the pin's other side, so it's smaller.
+      @cut_through(crossed, @graph.before(crossed[0].twin()), reached, pins)
+    }
 
-    // allow(may-not-terminate): a plan lacks the corners on the pin's other side, so it's smaller.
-    if not crossed.is_empty() { suspects.append(@cut_through(crossed, vertex, reached)) }
-    @holders.get_or_insert(@edge_between(vertex, reached).undirected(), []).extend(pins)
     vertex = reached
   }
-
-  _ = @restore(suspects, max_flips: none)
 }
 
 // Releases the edges that a pin holds between two vertices.
@@ -161,27 +167,34 @@ fn Triangulation.edge_between(self, from: Vertex, to: Vertex) -> Edge {
     else panic("the vertices are neighbours")
 }
 
-// Replaces the edges that a segment crosses with one along it, and triangulates both sides.
-// Returns the edges of the new triangles.
-fn Triangulation.cut_through(edit self, crossed: [Edge], from: Vertex, to: Vertex) -> List<Edge> {
-  require not crossed.any(edge => @is_pinned(edge))
+// Replaces the edges that are in a segment's way with one that some pins hold, and triangulates
+// both sides. The segment starts where `first` does, which is the first edge of the hole's right
+// side.
+fn Triangulation.cut_through(edit self, in_way: [Edge], first: Edge, to: Vertex, pins: [Pin]) {
+  require not in_way.any(edge => @is_pinned(edge))
 
-  first = @graph.before(crossed[0].twin())
-  for edge in crossed { @graph.delete(edge) }
-
+  for edge in in_way { @graph.delete(edge) }
   right = @path_to(first, to)
-  left = @path_to(@graph.after(right[right.size - 1]), from)
+  left = @path_to(@graph.after(right[right.size - 1]), @graph.origin(first))
 
   // Filling the right side ends with the edge along the segment.
-  added = @fill_side(right) + @fill_side(left)
-  right + left + added
+  var added = @fill_bays(right, (_, _) => true)
+  along = added.pop() else panic("a side has a corner")
+  @holders[along.undirected()] = pins
+  added.append(@fill_bays(left, (_, _) => true))
+
+  // Beside a row, that leaves at most about one flip for each edge. Other shapes can leave k² / 2,
+  // so a large hole that needs more is planned instead. Its rim is in the result and is never
+  // flipped, so deleting the new edges opens the same hole again.
+  is_large = added.size > 16 * @patience
+  if @restore(added, max_flips: if is_large { @patience * added.size / 8 } else { none }) { return }
+  for edge in added { @graph.delete(edge) }
+  _ = @restore(@fill_by_plan(right) + @fill_by_plan(left), max_flips: none)
 }
 
-// Triangulates the hole between a path and the segment that joins its ends. Returns the new edges.
-// Filling it in just any way can leave k² / 2 flips to do for k edges. So a long one is planned,
-// which takes about as long as 4 * patience flips for each edge.
-fn Triangulation.fill_side(edit self, path: [Edge]) -> List<Edge> {
-  if path.size <= 8 * @patience { return @fill_bays(path, (_, _) => true) }
+// Triangulates the hole between a path and the edge that joins its ends. Returns the new edges.
+// It takes about as long as 4 * patience flips for each edge.
+fn Triangulation.fill_by_plan(edit self, path: [Edge]) -> List<Edge> {
   wanted = @plan_side(path)
   @fill_bays(path, (from, to) => wanted.has((from, to)))
 }
