@@ -69,4 +69,49 @@ fn kerbs() {
   }
 }
 
-fn main() { kerbs() }
+fn mesh_of(positions: [Point]) -> Mesh<Int> {
+  var mesh = Mesh<Int>.new()
+  _ = mesh.insert_all(positions.map(position => (position, 0)))
+  mesh
+}
+
+fn check_nearest(mesh: Mesh<Int>, goal: Point, wanted: Point) {
+  check(mesh.nearest(goal) is some(id) and mesh.position(id) == wanted, "{wanted} is the nearest")
+}
+
+// Asks for the nearest point all over a square of 10 km.
+fn raster(what: Str, mesh: Mesh<Int>) {
+  timed("{what}: find the nearest to a raster", 2s, () => {
+    for i in 0..316 * 316 {
+      check(mesh.nearest(at(i % 316 * 31_645, i / 316 * 31_645)) is not none, "there's a point")
+    }
+  })
+}
+
+fn nearest_points() {
+  row = mesh_of(List.filled_by(100_000, i => at(100 * i, 5_000_000)))
+  check_nearest(row, at(0, 0), at(0, 5_000_000))
+  check_nearest(row, at(5_000_050, 0), at(5_000_000, 5_000_000))
+  check_nearest(row, at(5_000_051, 9_968_175), at(5_000_100, 5_000_000))
+  check_nearest(row, at(10_000_000, 0), at(9_999_900, 5_000_000))
+  raster("row", row)
+
+  var rng = random.new(1)
+  raster("rough row", mesh_of(List.filled_by(100_000, i => at(100 * i, 5_000_000 + rng.below(51)))))
+  raster("slanted row", mesh_of(List.filled_by(100_000, i => at(100 * i, 2_000_000 + i * 433 / 7))))
+
+  side = 10_000_000
+  fence = mesh_of(List.filled_by(25_000, i => 400 * i).flat_map(gone => {
+    [at(gone, 0), at(side, gone), at(side - gone, side), at(0, side - gone)]
+  }))
+
+  check_nearest(fence, at(5_000_000, 5_000_000), at(0, 5_000_000))
+  check_nearest(fence, at(5_000_200, 4_000_000), at(5_000_000, 0))
+  check_nearest(fence, at(3_000_000, 7_000_000), at(0, 7_000_000))
+  raster("fence", fence)
+}
+
+fn main() {
+  kerbs()
+  nearest_points()
+}
