@@ -4,7 +4,8 @@
 import delaunay { Mesh, Point, PointId }
 import math { tau }
 import random { Rng }
-import ../core/geometry { twice_area }
+import ../core/geometry { squared_distance, twice_area }
+import ./neighbours { expect_nearest }
 import ./rules { at, expect_sound }
 
 // Counting calls is slow, so each test draws just this many layouts.
@@ -60,4 +61,32 @@ test "a dissolve's work is in proportion to the rows beside its pins" {
 
   for id in rng.sample(kerb[1..4], 3) { dissolve_cheaply(edit mesh, id) }
   expect_sound(mesh, verges + [line[0], line[4]], [(line[0], line[4])])
+}
+
+fn find_nearest_cheaply(mesh: Mesh<Int>, goals: [Point]) {
+  tested claim squared_distance.calls.size <= 600 * goals.size
+
+  for goal in goals { _ = mesh.nearest(goal) }
+}
+
+test "the nearest point is found without going along a row, however far off that is" {
+  var rng = random.new(each(0..surveys)), mesh = Mesh<Int>.new()
+  (survey, length) = (Survey.pick(edit rng), 4000)
+  var positions = survey.row(length, 0, edit rng)
+
+  // A second row is close by, or faces the first, or makes a corner with it.
+  match rng.below(4) {
+    0 => {}
+    1 => positions.append(survey.row(length, 5000, edit rng))
+    2 => positions.append(survey.row(length, 1000 * length, edit rng))
+    else => positions.extend(List.filled_by(length, i => survey.place(-1000, 1000 * i)))
+  }
+
+  _ = load(edit mesh, positions)
+  goals = List.filled_by(20, _ => {
+    survey.place(rng.below(1000 * length), rng.between(-1000 * length, 1000 * length))
+  })
+
+  find_nearest_cheaply(mesh, goals)
+  for goal in goals { expect_nearest(mesh, positions, goal) }
 }
