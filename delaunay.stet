@@ -8,6 +8,7 @@ import ./core/geometry { crosses, segments_cross, turns_left }
 import ./core/graph { Vertex }
 import ./core/heights { Mean }
 import ./core/leaps
+import ./core/samples { Samples }
 import ./core/section
 import ./core/sibson
 import ./core/sites { Sites }
@@ -89,6 +90,9 @@ pub type Mesh<T: Owned> {
   // The triangulation of the points alone.
   plain: Triangulation,
 
+  // Thinner copies of that, which lead to the nearest point.
+  samples: Samples,
+
   // The one that has the pins, with the same vertex numbers. It starts as a copy at the first pin,
   // so that a mesh which never has one pays for just one triangulation.
   constrained: Triangulation?,
@@ -120,6 +124,7 @@ pub fn Mesh.new() -> Mesh<T> {
     sites: Sites.new(),
     partners: Map(),
     plain: Triangulation.new(),
+    samples: Samples.new(),
     constrained: none,
   }
 }
@@ -464,7 +469,7 @@ pub fn Mesh.cell(self, id: PointId) -> Cell? {
 // The point that's nearest to a position, or none if the mesh is empty. A tie goes to the least
 // position, and then to the oldest point.
 pub fn Mesh.nearest(self, position: Point) -> PointId? {
-  vertex = voronoi.nearest(@plain.graph, try @sites.near(position), position)
+  vertex = try @samples.nearest(@plain.graph, @sites, position)
   @sites.oldest_point(vertex) else panic("every vertex has a point")
 }
 
@@ -657,6 +662,7 @@ fn Mesh.occupy(edit self, position: Point, id: PointId) -> Vertex {
   vertex = @sites.open(position)
   @sites.enter(vertex, id)
   @plain.insert(vertex, position, near)
+  @samples.add(position)
   if edit @constrained is some(constrained) { constrained.insert(vertex, position, near) }
   vertex
 }
@@ -665,8 +671,10 @@ fn Mesh.occupy(edit self, position: Point, id: PointId) -> Vertex {
 fn Mesh.vacate(edit self, vertex: Vertex, id: PointId) {
   @sites.leave(vertex, id)
   if @sites.oldest_point(vertex) is not none { return }
-  @sites.close(@plain.graph.position(vertex))
+  position = @plain.graph.position(vertex)
+  @sites.close(position)
   @plain.remove(vertex)
+  @samples.remove(position)
   if edit @constrained is some(constrained) { constrained.remove(vertex) }
 }
 

@@ -8,6 +8,7 @@
 import sorted { SortedMap }
 import ./geometry { Point, max_coordinate, twice_area }
 import ./graph { Edge, Graph, Vertex }
+import ./scramble { scramble }
 
 // Keeping every edge would slow the edits along an outline.
 const edges_per_landmark = 64
@@ -69,14 +70,8 @@ pub fn Hull.add_uncovered(edit self, graph: Graph, edges: [Edge]) {
   }
 }
 
-// Whether the hull's edges from a vertex are kept. The choice is scrambled, since a grid's outline
-// has regular vertex numbers.
-fn is_landmark(vertex: Vertex) -> Bool {
-  odd: u64 = 0x9e37_79b9_7f4a_7c15
-  once = u64(u32(vertex)) *% odd
-  twice = (once ^ (once >> 32)) *% odd
-  (twice >> 32) % edges_per_landmark == 0
-}
+// Whether the hull's edges from a vertex are kept.
+fn is_landmark(vertex: Vertex) -> Bool { scramble(u32(vertex)) % edges_per_landmark == 0 }
 
 // Keys rise clockwise. They're negative along the lower half, from the greatest vertex to the
 // least, and positive along the upper half.

@@ -105,14 +105,30 @@ fn corner(site: Point, neighbour: Point, next: Point) -> Corner? {
 
 // The vertex whose cell a position is in, or the least if it's on a boundary. Any other vertex has
 // a neighbour that's nearer, or else as near and lesser, since tied vertices share an empty circle
-// and the least of those is joined to the rest.
-pub fn nearest(graph: Graph, from: Vertex, goal: Point) -> Vertex {
-  var best = from
+// and the least of those is joined to the rest. It's none if the search gave up, after looking at
+// `max_looks` neighbours.
+pub fn nearest(graph: Graph, from: Vertex, goal: Point, max_looks: Int?) -> Vertex? {
+  claim result is not none or max_looks is not none
+
+  var best = from, best_rank = rank(graph.position(from), goal), looks = 0
   loop {
-    neighbours = graph.spokes(best).map(spoke => graph.target(spoke))
-    rival = neighbours.min_by(vertex => rank(graph.position(vertex), goal)) else return best
-    if rank(graph.position(best), goal) < rank(graph.position(rival), goal) { return best }
-    best = rival
+    centre = best
+    first = graph.edge_from(centre) else return centre
+    var spoke = first
+    loop {
+      if looks == max_looks { return none }
+      looks += 1
+      rival_rank = rank(graph.end(spoke), goal)
+      if rival_rank < best_rank {
+        best = graph.target(spoke)
+        best_rank = rival_rank
+      }
+
+      spoke = graph.next(spoke)
+      if spoke == first { break }
+    }
+
+    if best == centre { return centre }
   }
 }
 

@@ -5,6 +5,7 @@ import delaunay { Mesh, Point, PointId }
 import math { tau }
 import random { Rng }
 import ../core/geometry { squared_distance, twice_area }
+import ./grounds { positions_of }
 import ./neighbours { expect_nearest }
 import ./rules { at, expect_sound }
 
@@ -89,4 +90,22 @@ test "the nearest point is found without going along a row, however far off that
 
   find_nearest_cheaply(mesh, goals)
   for goal in goals { expect_nearest(mesh, positions, goal) }
+}
+
+test "the nearest point to a row is still right once its points have been moved and removed" {
+  var rng = random.new(each(0..surveys)), mesh = Mesh<Int>.new()
+  survey = Survey.pick(edit rng)
+  for id in rng.sample(load(edit mesh, survey.row(1500, 0, edit rng)), 1200) {
+    if rng.chance(0.5) {
+      _ = mesh.remove(id)
+    } else {
+      mesh.move(id, survey.place(1000 * rng.below(3000), 0))
+    }
+  }
+
+  positions = positions_of(mesh)
+  for _ in 0..20 {
+    goal = survey.place(500 * rng.below(6000), rng.between(-3_000_000, 3_000_000))
+    expect_nearest(mesh, positions, goal)
+  }
 }
