@@ -1,7 +1,7 @@
 // Times jobs on long, straight rows of points, at their full size, and checks their answers.
 // tests/rows.tests counts the work of the same jobs on smaller rows, in many more layouts.
 
-import delaunay { Mesh, Point, PointId }
+import delaunay { Edge, Mesh, Point, PointId }
 import random
 
 fn at(x: Int, y: Int) -> Point { Point.of(x, y) else panic("the layouts are in range") }
@@ -111,7 +111,55 @@ fn nearest_points() {
   raster("fence", fence)
 }
 
+const west_end = at(-1000, 5000)
+const east_end = at(250_000_000, 5000)
+const crest = Edge { from: west_end, to: east_end, is_pinned: true }
+
+// One pin runs between two rows, which have up to `noise` added to each y.
+fn embankment(noise: Int) -> Mesh<Int> {
+  var rng = random.new(1)
+  var mesh =
+    mesh_of(List.filled_by(500_000, i => at(i / 2 * 1000, i % 2 * 10_000 + rng.below(noise + 1))))
+  (west, east) = (mesh.insert(west_end, 3000), mesh.insert(east_end, 3000))
+  mesh.pin(west, east) catch e { panic("{e}") }
+  mesh
+}
+
+fn check_spot(mesh: Mesh<Int>, goal: Point, edge: Edge, height: F64) {
+  check(mesh.spot(goal)?.on == :edge(edge), "{goal} is on {edge}")
+  blend = mesh.blend_spot(goal, shares => shares.sum(share => share.weight * F64(share.value)))
+  check(blend is some(found) and (found - height).abs() < 1e-9, "{goal} is at height {height}")
+}
+
+fn take_spots(mesh: Mesh<Int>, goals: [Point]) {
+  check(goals.all(goal => mesh.spot(goal) is not none), "they're inside the hull")
+}
+
+// Each is 1 mm long.
+fn take_sections(mesh: Mesh<Int>, starts: [Point]) {
+  for from in starts {
+    stations = mesh.section(from, at(from.x + 1, from.y), height => height)
+    check(stations.size >= 2, "it's inside the hull")
+  }
+}
+
+fn crest_ends(mesh: Mesh<Int>) {
+  check_spot(mesh, at(0, 5000), crest, 3000.0)
+  check_spot(mesh, at(0, 4000), Edge { from: west_end, to: at(4000, 0) }, 2400.0)
+  check_spot(mesh, at(249_999_000, 4000), Edge { from: at(249_995_000, 0), to: east_end }, 2400.0)
+  stations = mesh.section(at(0, 5000), at(1, 5000), height => height)
+  check(stations.map(station => station.is_pinned) == [true, true], "both stations are pinned")
+  check(stations.all(station => (station.height - 3000.0).abs() < 1e-9), "both are on the crest")
+
+  for (end, least_x) in [("west", 0), ("east", 249_999_000 - 20 * 99)] {
+    square = List.filled_by(10_000, i => at(least_x + i % 100 * 20, 4000 + i / 100 * 20))
+    timed("crest: a square of spots at its {end} end", 1s, () => take_spots(mesh, square))
+    timed("crest: as many short sections", 1s, () => take_sections(mesh, square))
+  }
+}
+
 fn main() {
   kerbs()
   nearest_points()
+  crest_ends(embankment(noise: 0))
 }
