@@ -5,9 +5,11 @@ import delaunay { Mesh, Point, PointId }
 import math { tau }
 import random { Rng }
 import ../core/geometry { squared_distance, twice_area }
+import ../core/graph { Graph }
 import ./grounds { positions_of }
 import ./neighbours { expect_nearest }
 import ./rules { at, expect_sound }
+import ./spots { expect_spot }
 
 // Counting calls is slow, so each test draws just this many layouts.
 const surveys = 24
@@ -108,4 +110,36 @@ test "the nearest point to a row is still right once its points have been moved 
     goal = survey.place(500 * rng.below(6000), rng.between(-3_000_000, 3_000_000))
     expect_nearest(mesh, positions, goal)
   }
+}
+
+const crest_length = 3000
+
+// A pin between two rows, which overhangs them by one step at each end.
+fn Survey.embankment(self, edit rng: Rng) -> Mesh<Int> {
+  var mesh = Mesh<Int>.new()
+  _ = load(edit mesh, @row(crest_length, 0, edit rng) + @row(crest_length, 10_000, edit rng))
+  ends = load(edit mesh, [@place(-1000, 5000), @place(1000 * crest_length, 5000)])
+  mesh.pin(ends[0], ends[1])
+  mesh
+}
+
+// A walk turns around a vertex and goes from
+// one triangle to the next by `Graph.next` and `Graph.previous`, so this limits the edges it meets.
+fn read_cheaply(mesh: Mesh<Int>, goals: [Point]) {
+  tested claim Graph.next.calls.size + Graph.previous.calls.size <= 400 * goals.size
+
+  for goal in goals { _ = mesh.spot(goal) }
+}
+
+test "reading near either end of a long pin doesn't go around that end" {
+  var rng = random.new(each(0..surveys))
+  survey = Survey { ..Survey.pick(edit rng), noise: 0 }
+  mesh = survey.embankment(edit rng)
+
+  // Some of these are beyond the end, and so outside the hull.
+  end = [-1000, 1000 * crest_length][rng.below(2)]
+  goals =
+    List.filled_by(20, _ => survey.place(end + rng.between(-900, 900), rng.between(4100, 5900)))
+  read_cheaply(mesh, goals)
+  expect_spot(mesh, goals[0])
 }
