@@ -4,9 +4,11 @@
 // Faces aren't stored. So a lone vertex, a chain, and a mesh with a hole in the middle of an edit
 // are all ordinary graphs, and the outside of the hull is just another face.
 
-part graph_rules, proofs/graph
+part graph_rules, hubs, proofs/graph
 
+import sorted { SortedMap }
 import ./geometry { Point, is_not_delaunay, turns_left, twice_area }
+import ./scramble { scramble }
 
 pub type Vertex = distinct u32
 
@@ -29,7 +31,14 @@ pub fn Edge.undirected(self) -> Edge {
 type Node { position: Point, edge: Edge? }
 type Link { origin: Vertex, next: Edge, previous: Edge }
 
-pub type Graph { nodes: List<Node> = [], links: List<Link> = [], vacant: List<Edge> = [] }
+pub type Graph {
+  nodes: List<Node> = [],
+  links: List<Link> = [],
+  vacant: List<Edge> = [],
+
+  // Some of the edges that leave hubs, by their origin and bearing.
+  landmarks: SortedMap<(Vertex, i128), Edge> = SortedMap.new(),
+}
 
 pub fn Graph.new() -> Graph { Graph {} }
 
@@ -130,6 +139,7 @@ pub fn Graph.extend(edit self, corner: Edge, to: Vertex) -> Edge {
   edge = @allocate()
   @attach_next_to(edge, corner)
   @attach_first(edge.twin(), to)
+  @add_landmarks(edge)
   edge
 }
 
@@ -138,14 +148,17 @@ pub fn Graph.connect(edit self, from: Edge, to: Edge) -> Edge {
   edge = @allocate()
   @attach_next_to(edge, from)
   @attach_next_to(edge.twin(), to)
+  @add_landmarks(edge)
   edge
 }
 
 // Makes an edge end at `middle`, which had no edges, and returns a new one for the rest of the way.
 pub fn Graph.split(edit self, edge: Edge, middle: Vertex) -> Edge {
+  @remove_landmarks(edge)
   rest = @extend(edge.twin(), middle).twin()
   @detach(edge.twin())
   @attach_next_to(edge.twin(), rest)
+  @add_landmarks(edge)
   rest
 }
 
@@ -154,13 +167,16 @@ pub fn Graph.flip(edit self, edge: Edge) {
   claim if (old self).is_diagonal(edge) { @is_flip_of(old self, edge) }
 
   (right, left) = (@before(edge.twin()), @before(edge))
+  @remove_landmarks(edge)
   @detach(edge)
   @detach(edge.twin())
   @attach_next_to(edge, right)
   @attach_next_to(edge.twin(), left)
+  @add_landmarks(edge)
 }
 
 pub fn Graph.delete(edit self, edge: Edge) {
+  @remove_landmarks(edge)
   @detach(edge)
   @detach(edge.twin())
   @vacant.push(edge.undirected())
@@ -169,6 +185,7 @@ pub fn Graph.delete(edit self, edge: Edge) {
 pub fn Graph.delete_all_edges(edit self) {
   @links.clear()
   @vacant.clear()
+  @landmarks.clear()
   for edit node in @nodes { node.edge = none }
 }
 

@@ -150,7 +150,7 @@ pub fn Triangulation.pins_met(self, from: Vertex, goal: Point) -> List<Pin> {
   pins
 }
 
-// A walk looks at every edge of the vertex that it leaves, and at none of the one where it ends.
+// A walk searches the edges of the vertex that it leaves, and not those of the one where it ends.
 fn Triangulation.quieter_first(self, a: Vertex, b: Vertex) -> (Vertex, Vertex) {
   if @graph.is_busier(a, b) { (b, a) } else { (a, b) }
 }
@@ -163,8 +163,11 @@ fn Triangulation.next_stop(self, from: Vertex, to: Vertex, on_cross: fn(Edge)) -
 }
 
 fn Triangulation.edge_between(self, from: Vertex, to: Vertex) -> Edge {
-  @graph.spokes(from).first_where(spoke => @graph.target(spoke) == to)
-    else panic("the vertices are neighbours")
+  if @graph.spoke_toward(from, @graph.position(to)) is some(spoke) and @graph.target(spoke) == to {
+    return spoke
+  }
+
+  panic("the vertices are neighbours")
 }
 
 // Replaces the edges that are in a segment's way with one that some pins hold, and triangulates

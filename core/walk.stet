@@ -42,28 +42,15 @@ pub fn advance_leaping(
   leap: fn(Edge) -> Edge,
 ) -> Location {
   start = graph.position(from)
-  first = graph.edge_from(from) else return :apart(from)
-  var spoke = first, exit: Edge? = none
-  loop {
-    end = graph.end(spoke)
-    side = twice_area(start, end, goal)
-    if side == 0 {
-      if is_between(start, goal, end) { return :edge(spoke) }
-      if end == goal or is_between(start, end, goal) { return :vertex(graph.target(spoke)) }
-    }
-
-    if not graph.has_triangle(spoke) {
-      // A vertex in the middle of a chain has the outside on both sides.
-      if exit is none or side > 0 { exit = spoke }
-    } else if side > 0 and twice_area(start, graph.apex(spoke), goal) < 0 {
-      return cross_triangles(graph, graph.after(spoke), start, goal, leap)
-    }
-
-    spoke = graph.next(spoke)
-    if spoke == first {
-      return :outside(exit else panic("triangles surround an inner vertex"))
-    }
+  spoke = graph.spoke_toward(from, goal) else return :apart(from)
+  end = graph.end(spoke)
+  if twice_area(start, end, goal) == 0 {
+    if is_between(start, goal, end) { return :edge(spoke) }
+    if end == goal or is_between(start, end, goal) { return :vertex(graph.target(spoke)) }
   }
+
+  if not graph.has_triangle(spoke) { return :outside(spoke) }
+  cross_triangles(graph, graph.after(spoke), start, goal, leap)
 }
 
 // The same as `advance`, along the line from `start`, which needn't be a vertex. The location is

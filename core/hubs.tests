@@ -1,0 +1,65 @@
+import random
+import ./geometry { Coordinate, max_coordinate }
+import ./triangulation { Pin, Triangulation }
+
+fn at(x: Int, y: Int) -> Point { Point.of(x, y) else panic("a test's points are in range") }
+
+test "bearings rise counterclockwise, even between the closest directions" {
+  far = max_coordinate
+  steps = [(1, 0), (far, 1), (1, 1), (0, 1), (-far, 1), (-1, 0), (-far, -1), (0, -1), (far, -1)]
+  bearings = steps.map(((x, y)) => bearing(at(0, 0), at(x, y)))
+  for i in 1..bearings.size { expect 0 <= bearings[i - 1] < bearings[i] < full_turn }
+
+  corner = at(-far, -far)
+  expect bearing(corner, at(far - 1, far - 2)) < bearing(corner, at(far, far - 1))
+}
+
+// Each landmark is a spoke under its present key, and few of those that could be one aren't.
+fn Graph.expect_landmarks(self) {
+  var found = 0
+  for vertex in @joined_vertices() {
+    sampled = @spokes(vertex).filter(is_sampled)
+    kept = sampled.count(spoke => @landmarks.get(@key(spoke)) == spoke)
+    expect sampled.size - kept <= hub_degree
+    found += kept
+  }
+
+  expect found == @landmarks.size
+}
+
+// The right spoke is the last at or before the goal's bearing, or else the last of all.
+fn Graph.expect_spoke(self, vertex: Vertex, goal: Point) {
+  wanted = bearing(@position(vertex), goal)
+  last = @spokes(vertex).max_by(spoke => (@key(spoke).1 <= wanted, @key(spoke).1))
+  expect @spoke_toward(vertex, goal) == last
+}
+
+test "a hub's spokes are found by their direction, through edits and rebuilds" (seed: u32) {
+  // The first two vertices are the ends of a pin, which has a row on each side.
+  var rng = random.new(seed), mesh = Triangulation.new(patience: each(1, 16))
+  var vertices = Map<Point, Vertex>()
+  mesh.insert(0, at(rng.between(-9, 99), 50), none)
+  mesh.insert(1, at(rng.between(900, 999), 50), 0)
+  pin = Pin.between(0, 1)
+  mesh.pin(0, 1, [pin])
+  for step in 1..=400 {
+    position = at(4 * rng.below(250), if rng.chance(0.01) { 25 } else { 100 * rng.below(2) })
+    if vertices.swap_remove(position) is some(vertex) {
+      mesh.remove(vertex)
+    } else {
+      vertices[position] = Vertex(u32(mesh.graph.vertex_capacity()))
+      mesh.insert(vertices[position], position, 0)
+    }
+
+    if step % 100 != 0 { continue }
+    mesh.graph.expect_landmarks()
+    for _ in 0..10 {
+      goal = at(4 * rng.between(-50, 300), [-1, 0, 25, 49, 100][rng.below(5)])
+      mesh.graph.expect_spoke(Vertex(u32(rng.below(2))), goal)
+    }
+
+    mesh.unpin(0, 1, pin)
+    mesh.graph.expect_landmarks()
+    mesh.pin(0, 1, [pin])
+  }
+}
