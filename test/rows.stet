@@ -158,8 +158,37 @@ fn crest_ends(mesh: Mesh<Int>) {
   }
 }
 
+// Each time is the best of five, which take turns, since the machine may be busy.
+fn compare(what: Str, straight: Mesh<Int>, rough: Mesh<Int>, work: fn(Mesh<Int>)) {
+  var without = 1h, with_noise = 1h
+  for _ in 0..5 {
+    start = Clock.monotonic()
+    work(straight)
+    halfway = Clock.monotonic()
+    work(rough)
+    with_noise = min(with_noise, Clock.monotonic() - halfway)
+    without = min(without, halfway - start)
+  }
+
+  Console.print("{what.pad_end(52)}{with_noise.ms()} ms, and {without.ms()} ms with no noise")
+  check(with_noise <= without * 2, "noise at most doubles the time of \"{what}\"")
+}
+
+fn rough_rows(straight: Mesh<Int>) {
+  rough = embankment(noise: 1)
+  check_spot(rough, at(0, 5000), crest, 3000.0)
+  check_spot(rough, at(100_000_000, 5000), crest, 3000.0)
+
+  var rng = random.new(2)
+  goals = List.filled_by(20_000, _ => at(rng.below(249_999_000), rng.between(1, 10_000)))
+  compare("rough rows: spots between them", straight, rough, mesh => take_spots(mesh, goals))
+  compare("rough rows: short sections", straight, rough, mesh => take_sections(mesh, goals))
+}
+
 fn main() {
   kerbs()
   nearest_points()
-  crest_ends(embankment(noise: 0))
+  straight = embankment(noise: 0)
+  crest_ends(straight)
+  rough_rows(straight)
 }
