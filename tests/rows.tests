@@ -133,7 +133,7 @@ fn read_cheaply(mesh: Mesh<Int>, goals: [Point]) {
 
 test "reading near either end of a long pin doesn't go around that end" {
   var rng = random.new(each(0..surveys))
-  survey = Survey { ..Survey.pick(edit rng), noise: 0 }
+  survey = Survey.pick(edit rng)
   mesh = survey.embankment(edit rng)
 
   // Some of these are beyond the end, and so outside the hull.
@@ -142,4 +142,20 @@ test "reading near either end of a long pin doesn't go around that end" {
     List.filled_by(20, _ => survey.place(end + rng.between(-900, 900), rng.between(4100, 5900)))
   read_cheaply(mesh, goals)
   expect_spot(mesh, goals[0])
+}
+
+test "reading beside a long pin doesn't cross the fans from its ends, however rough the rows" {
+  var rng = random.new(each(0..surveys))
+  survey = Survey.pick(edit rng)
+  mesh = survey.embankment(edit rng)
+
+  // Goals on the crest and those past a row are the ones with most of a fan in their way.
+  for (least, most) in [(0, 10_000), (4990, 5010), (-20_000, 30_000)] {
+    goals = List.filled_by(20, _ => {
+      survey.place(rng.below(1000 * crest_length), rng.between(least, most))
+    })
+
+    read_cheaply(mesh, goals)
+    expect_spot(mesh, goals[0])
+  }
 }
