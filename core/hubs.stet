@@ -12,7 +12,7 @@ const hub_degree = 16
 // Keeping every spoke would slow the edits beside a hub.
 const spokes_per_landmark = 32
 
-pub fn Graph.is_hub(self, vertex: Vertex) -> Bool {
+fn Graph.is_hub(self, vertex: Vertex) -> Bool {
   first = @edge_from(vertex) else return false
   var spoke = first
   for _ in 0..hub_degree {

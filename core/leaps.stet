@@ -1,16 +1,20 @@
 // Locates a position in a mesh that has pins. A long pin beside a row of points makes a fan of thin
 // triangles, and a plain walk from the nearest of those points may have to cross most of the fan.
-// So a long walk guesses where the row goes, and leaps to an edge further on. An exact test decides
-// whether that edge is on the way, so a bad guess only costs time.
+// It may also have to go along a strip between two rows. So a long walk leaps to an edge further
+// on, which it looks up at the fan's hub, or finds by guessing where a row goes. An exact test
+// decides whether that edge is on the way, so a bad guess only costs time.
 
 import ./geometry { Point, segments_cross, squared_distance, twice_area }
 import ./graph { Edge, Graph, Vertex }
 import ./sites { Sites }
 import ./walk { Location }
 
-// A walk first leaps after crossing this many edges, and again each time that their number doubles.
-// So guesses add little to it if they all fail.
-const first_leap = 16
+// A walk looks back each time that it has crossed this many edges, to see if it's in a fan.
+const look_back = 8
+
+// It first guesses after crossing this many, and again each time that their number doubles. So
+// guesses add little to it if they all fail.
+const first_guess = 16
 
 // A point in a row has few edges, and looking through all of a hub's would cost more than it saves.
 const spokes_per_guess = 12
@@ -20,13 +24,23 @@ pub fn locate(graph: Graph, sites: Sites, goal: Point) -> Location? {
   var vertex = try sites.near(goal)
   while graph.position(vertex) != goal {
     way = Way { start: graph.position(vertex), goal }
-    var crossings = 0, next_leap = first_leap, earlier: Edge? = none
+    var crossings = 0, next_guess = first_guess, noted: Edge? = none, last_hub: Vertex? = none
     location = walk.advance_leaping(graph, vertex, goal, edge => {
       crossings += 1
-      if crossings == next_leap - first_leap / 2 { earlier = edge }
-      if crossings < next_leap { return edge }
-      next_leap *= 2
-      way.leap(graph, sites, earlier else panic("it was noted on the way"), edge)
+      earlier = noted else edge
+      var later = edge
+      if crossings % look_back == 0 {
+        if common_end(graph, earlier, edge) is some(hub) and hub != last_hub {
+          last_hub = hub
+          later = way.leap_around(graph, hub, edge)
+        } else if crossings >= next_guess {
+          next_guess = 2 * crossings
+          later = way.leap_along(graph, sites, earlier, edge)
+        }
+      }
+
+      if noted is none or crossings % look_back == 0 { noted = later }
+      later
     })
 
     :vertex(reached) = location else return location
@@ -36,11 +50,38 @@ pub fn locate(graph: Graph, sites: Sites, goal: Point) -> Location? {
   :vertex(vertex)
 }
 
+// Both edges lead from the way's left to its right.
+fn common_end(graph: Graph, a: Edge, b: Edge) -> Vertex? {
+  if graph.origin(a) == graph.origin(b) { return graph.origin(a) }
+  if graph.target(a) == graph.target(b) { graph.target(a) } else { none }
+}
+
 data Way { start: Point, goal: Point }
+
+// Given a hub's edge that a walk has crossed, returns that or one that's further on. It aims at the
+// goal, and if the way leaves the fan before that, it finds where by a binary search.
+fn Way.leap_around(self, graph: Graph, hub: Vertex, crossed: Edge) -> Edge {
+  var best = crossed, near = @start, far = @goal, aim = @goal
+  loop {
+    if aim != graph.position(hub)
+        and graph.spoke_toward(hub, aim) is some(spoke)
+        and @edge_beyond(graph, graph.previous(spoke), best) is some(edge) {
+      best = edge
+      near = aim
+    } else if twice_area(graph.start(best), graph.end(best), aim) <= 0 {
+      near = aim
+    } else {
+      far = aim
+    }
+
+    aim = Point { x: (near.x + far.x) / 2, y: (near.y + far.y) / 2 }
+    if aim == near or aim == far { return best }
+  }
+}
 
 // Given two edges that a walk has crossed, returns the later one or one that's further on. It
 // follows whichever end has moved more, by strides that double until one fails, and then halve.
-fn Way.leap(self, graph: Graph, sites: Sites, earlier: Edge, later: Edge) -> Edge {
+fn Way.leap_along(self, graph: Graph, sites: Sites, earlier: Edge, later: Edge) -> Edge {
   left = (graph.start(earlier), graph.start(later))
   right = (graph.end(earlier), graph.end(later))
   is_left = squared_distance(left.0, left.1) > squared_distance(right.0, right.1)
@@ -51,7 +92,8 @@ fn Way.leap(self, graph: Graph, sites: Sites, earlier: Edge, later: Edge) -> Edg
   while doublings >= 0 {
     if Point.of(foot.x + stride.0, foot.y + stride.1) is some(guess)
         and sites.near(guess) is some(vertex)
-        and @edge_beyond(graph, vertex, best) is some(edge) {
+        and graph.edge_from(vertex) is some(spoke)
+        and @edge_beyond(graph, spoke, best) is some(edge) {
       reached = graph.position(vertex)
       stride = (reached.x - foot.x, reached.y - foot.y)
       foot = reached
@@ -67,15 +109,14 @@ fn Way.leap(self, graph: Graph, sites: Sites, earlier: Edge, later: Edge) -> Edg
   best
 }
 
-// An edge at a vertex that the way crosses later than another. Both lead from its left to its
-// right.
-fn Way.edge_beyond(self, graph: Graph, vertex: Vertex, other: Edge) -> Edge? {
+// An edge that the way crosses later than another, among the spokes of a vertex from `first` on.
+// Both lead from the way's left to its right.
+fn Way.edge_beyond(self, graph: Graph, first: Edge, other: Edge) -> Edge? {
   claim if result is some(edge) {
     segments_cross(@start, @goal, graph.start(edge), graph.end(edge))
   }
 
-  first = try graph.edge_from(vertex)
-  is_left = twice_area(@start, @goal, graph.position(vertex)) > 0
+  is_left = twice_area(@start, @goal, graph.start(first)) > 0
   var spoke = first
   for _ in 0..spokes_per_guess {
     edge = if is_left { spoke } else { spoke.twin() }

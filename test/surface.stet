@@ -62,14 +62,14 @@ fn spots(what: Str, mesh: Mesh<Int>, width: Int, depth: Int, factor: Int) {
 }
 
 // One pin runs between two straight rows, so every triangle is in a fan from one of its ends. A
-// spot takes about 3 times as long as an interpolation, where a plain walk would take 100 times.
+// spot takes about as long as an interpolation, where a plain walk would take 100 times as long.
 fn embankment(count: Int) {
   length = (count / 2 - 1) * 1000
   var mesh = Mesh<Int>.new()
   _ = mesh.insert_all(List.filled_by(count, i => (at(i / 2 * 1000, i % 2 * 10_000), 0)))
   (west, east) = (mesh.insert(at(-1000, 5000), 3000), mesh.insert(at(length + 1000, 5000), 3000))
   mesh.pin(west, east) catch e { panic("{e}") }
-  spots("embankment", mesh, length, 10_000, factor: 15)
+  spots("embankment", mesh, length, 10_000, factor: 3)
 }
 
 fn is_on_fence(corner: Corner) -> Bool {
