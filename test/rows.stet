@@ -185,10 +185,27 @@ fn rough_rows(straight: Mesh<Int>) {
   compare("rough rows: short sections", straight, rough, mesh => take_sections(mesh, goals))
 }
 
+fn pinned_edges(mesh: Mesh<Int>) -> Int { mesh.edges().count(edge => edge.is_pinned) }
+
+fn overlapping_pins() {
+  var (mesh, row) = road(2000)
+  timed("overlaps: pin a row's first point to each other", 2s, () => {
+    for id in row[1..] {
+      mesh.pin(row[0], id) catch e { panic("{e}") }
+    }
+  })
+
+  check(mesh.pins().size == 1999 and pinned_edges(mesh) == 1999, "the whole row is pinned")
+  check(mesh.triangles().size == 7996, "the road is covered")
+  check(mesh.unpin(row[0], row[1999]) and pinned_edges(mesh) == 1998, "the last edge is released")
+  check(mesh.unpin(row[0], row[1]) and pinned_edges(mesh) == 1998, "the first is still held")
+}
+
 fn main() {
   kerbs()
   nearest_points()
   straight = embankment(noise: 0)
   crest_ends(straight)
   rough_rows(straight)
+  overlapping_pins()
 }
