@@ -159,3 +159,25 @@ test "reading beside a long pin doesn't cross the fans from its ends, however ro
     expect_spot(mesh, goals[0])
   }
 }
+
+// Each pin that's in question has to be tested for crossing, which takes `twice_area`.
+fn pin_cheaply(edit mesh: Mesh<Int>, a: PointId, b: PointId) {
+  tested claim twice_area.calls.size <= 30 * (old mesh).size()
+
+  mesh.pin(a, b) catch _ {}
+}
+
+test "a pin along a row costs no more for the pins that it overlaps" {
+  var rng = random.new(each(0..surveys)), mesh = Mesh<Int>.new()
+  (survey, length) = (Survey { ..Survey.pick(edit rng), noise: rng.below(4) / 3 }, 150)
+  _ = load(edit mesh, survey.row(length, 0, edit rng) + survey.row(length, 10_000, edit rng))
+  row = load(edit mesh, survey.row(length, 5000, edit rng))
+
+  // The pins share an end, or else lie anyhow. If the row isn't quite straight, some would cross.
+  anchor = [some(0), some(length / 2), some(length - 1), none][rng.below(4)]
+  for id in row {
+    mesh.pin(row[anchor else rng.below(length)], id) catch _ {}
+  }
+
+  pin_cheaply(edit mesh, row[1], row[length - 2])
+}
