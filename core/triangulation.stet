@@ -132,12 +132,19 @@ pub fn Triangulation.unpin(edit self, a: Vertex, b: Vertex, pin: Pin) {
   @restore_or_rebuild(suspects)
 }
 
-// The pins on the edges that a segment crosses, and on those of the vertices that it passes
-// through. So every pin that it would cross is there, along with some that it only touches.
+// The pins on the edges that a segment crosses, and on those that branch off it at the vertices
+// that it passes through. So every pin that it would cross is there, along with some that it only
+// touches. Those that it overlaps aren't, since each of its edges may have thousands.
 pub fn Triangulation.pins_met(self, from: Vertex, goal: Point) -> List<Pin> {
   var vertex = from, met = List<Edge>()
   while @graph.position(vertex) != goal {
-    if vertex != from { met.append(@graph.spokes(vertex)) }
+    if vertex != from {
+      here = @graph.position(vertex)
+      for spoke in @graph.spokes(vertex) {
+        if twice_area(here, goal, @graph.end(spoke)) != 0 { met.push(spoke) }
+      }
+    }
+
     :vertex(reached) = walk.advance(@graph, vertex, goal, edge => met.push(edge)) else break
     vertex = reached
   }
