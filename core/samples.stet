@@ -69,9 +69,12 @@ pub fn Samples.nearest(self, graph: Graph, sites: Sites, goal: Point) -> Vertex?
 
 // The samples only say where to start, so the answer doesn't depend on them.
 fn search(graph: Graph, sites: Sites, thinner: [Sample], goal: Point) -> Vertex? {
+  decreases thinner.size
+
   var start = try sites.near(goal)
   if voronoi.nearest(graph, start, goal, max_looks: short_search) is some(vertex) { return vertex }
 
+  // allow(deep-input): there are only `max_samples` samples.
   if thinner.first() is some(next)
       and search(next.mesh.graph, next.sites, thinner[1..], goal) is some(vertex) {
     start = sites.at(next.mesh.graph.position(vertex)) else panic("it's in the sample before")
