@@ -10,7 +10,7 @@ part of graph
 const hub_degree = 16
 
 // Keeping every spoke would slow the edits beside a hub.
-const spokes_per_landmark = 32
+const spokes_per_landmark = 64
 
 fn Graph.is_hub(self, vertex: Vertex) -> Bool {
   first = @edge_from(vertex) else return false
@@ -29,14 +29,19 @@ pub fn Graph.spoke_toward(self, vertex: Vertex, goal: Point) -> Edge? {
   require @position(vertex) != goal
 
   var spoke = try @edge_from(vertex), turns = 0
-  if @next(spoke) == spoke { return spoke }
-  while not is_in_corner(@position(vertex), @end(spoke), @apex(spoke), goal) {
-    turns += 1
-    spoke = @next(spoke)
-    if turns == hub_degree and @landmark_before(vertex, goal) is some(landmark) { spoke = landmark }
-  }
+  loop {
+    following = @next(spoke)
+    if following == spoke or is_in_corner(@position(vertex), @end(spoke), @end(following), goal) {
+      return spoke
+    }
 
-  spoke
+    turns += 1
+    spoke = if turns == hub_degree {
+      @landmark_before(vertex, goal) else following
+    } else {
+      following
+    }
+  }
 }
 
 // Whether turning counterclockwise from the direction of `first` reaches the goal's before it does

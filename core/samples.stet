@@ -10,11 +10,11 @@ import ./sites { Sites, z_order }
 import ./triangulation { Triangulation }
 import ./voronoi
 
-// Each sample keeps one vertex in this many, so together they add about 3% to the edits.
-const thinning = 32
+// Each sample keeps one vertex in this many, so together they add about 2% to the edits.
+const thinning = 64
 
 // That's enough to thin the largest mesh down to a vertex or two.
-const max_samples = 6
+const max_samples = 5
 
 // Among scattered points, a search seldom has to look at more neighbours than this.
 const short_search = 64

@@ -10,8 +10,8 @@ test "the samples of a row thin out evenly, and follow its removals" {
   var samples = Samples.new(), rng = random.new(1)
   rng.shuffle(edit row)
   for position in row { samples.add(position) }
-  expect 1100 < samples.levels[0].positions().size < 1400
-  expect 20 < samples.levels[1].positions().size < 60
+  expect 550 < samples.levels[0].positions().size < 700
+  expect 3 < samples.levels[1].positions().size < 20
 
   for position in row.split_off(10_000) { samples.remove(position) }
   for level, sample in samples.levels {
