@@ -14,17 +14,17 @@ test "bearings rise counterclockwise, even between the closest directions" {
   expect bearing(corner, at(far - 1, far - 2)) < bearing(corner, at(far, far - 1))
 }
 
-// Each landmark is a spoke under its present key, and few of those that could be one aren't.
+// Each landmark is a spoke, under its present key.
 fn Graph.expect_landmarks(self) {
-  var found = 0
-  for vertex in @joined_vertices() {
-    sampled = @spokes(vertex).filter(is_sampled)
-    kept = sampled.count(spoke => @landmarks.get(@key(spoke)) == spoke)
-    expect sampled.size - kept <= hub_degree
-    found += kept
-  }
+  spokes = @joined_vertices().flat_map(vertex => @spokes(vertex))
+  expect spokes.count(spoke => @landmarks.get(@key(spoke)) == spoke) == @landmarks.size
+}
 
-  expect found == @landmarks.size
+// A new vertex's edges have all just been made, split or flipped.
+fn Graph.expect_new_landmarks(self, vertex: Vertex) {
+  for spoke in @spokes(vertex).map(spoke => spoke.twin()) {
+    if is_sampled(spoke) and @is_hub(@origin(spoke)) { expect @landmarks.get(@key(spoke)) == spoke }
+  }
 }
 
 // The right spoke is the last at or before the goal's bearing, or else the last of all.
@@ -49,6 +49,7 @@ test "a hub's spokes are found by their direction, through edits and rebuilds" (
     } else {
       vertices[position] = Vertex(u32(mesh.graph.vertex_capacity()))
       mesh.insert(vertices[position], position, 0)
+      mesh.graph.expect_new_landmarks(vertices[position])
     }
 
     if step % 100 != 0 { continue }
