@@ -1,9 +1,7 @@
 # Notes
 
 ## Open questions
-- What should dissolving do if the new pin would cross another? The ticket doesn't say. Pins never
-  cross (rule 4), the line has to stay joined (11) and the other pin has to stay (12). So the edit
-  is refused, names a pin that's in the way, and leaves the point and its pins as they were.
+None.
 
 ## Rules that must always hold
 1. My triangles cover the convex hull of my points, with no gap and no overlap. If the points are
@@ -27,9 +25,12 @@
 12. Dissolving a point drops no pins but its own, and adds at most one.
 
 ## Other rules
-- A mesh never reuses an id. With an id that it doesn't have, `move`, `pin` and `dissolve` are
-  refused, and the other calls find nothing. An id from another mesh isn't noticed, and may name a
-  different point.
+- An id is good in the mesh that gave it, and in copies taken after that, and those never reuse it.
+  Anywhere else it may name a different point, even in an earlier copy that I've gone back to.
+- With an id that a mesh doesn't have, `move`, `pin` and `dissolve` are refused, and the other calls
+  find nothing.
+- A dissolve whose new pin would cross another is refused, names a pin that's in the way, and
+  changes nothing.
 - A point can't be pinned to itself. Two repeats can be pinned, and the pin holds no edge until one
   of them moves.
 - Pinning two points twice makes one pin. An edge that several pins overlap stays pinned until the

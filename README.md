@@ -103,6 +103,10 @@ a kerb. Removal leaves a gap in the line, where the surface may fall to the grou
 Use `remove` if you mean to break the line, or to take out a junction with all its arms. Only the
 point's own pins count, and not a repeat's or one that just passes through it.
 
+- **An id** is good in the mesh that gave it, and in copies taken after that. Anywhere else it may
+  name a different point, and nothing notices. That includes an earlier copy that you've gone back
+  to for an undo. If you copy a mesh, insert b, go back to the copy and insert c, then you mustn't
+  use b's id there, since `remove(b)` could take out c.
 - **Coordinates** are whole numbers from -1,000,000,000 to 1,000,000,000, in queries too, so choose
   a small unit. Millimetres span 2,000 km. `Point.of(x, y)` returns none if a number is out of
   range, while `Point { x, y }` panics. Cell corners and weights are F64s.
@@ -161,10 +165,10 @@ The proofs are about calls that return. That edits and queries do is only tested
 follow that record is only tested. They're proved for meshes of Int, F64 and Text. For a type of
 your own, state the rule that you rely on as a claim on your function that calls the mesh. Only the
 rules that your claim needs are then proved for that type.
-- `insert` and `insert_all` store each point under an id that has never been used, `move` puts the
-  point where you asked with its value, and `remove` and `dissolve` take it out and return its
+- `insert` and `insert_all` store each point under an id that this mesh has never used, `move` puts
+  the point where you asked with its value, and `remove` and `dissolve` take it out and return its
   value. No edit changes another point's position or value. For F64, it's also proved that a removed
-  point never comes back.
+  point never comes back. Going back to an earlier copy isn't an edit, and no proof covers it.
 - `pin` and `unpin` change just their own pin, `remove` drops just its point's pins, and inserting
   and moving change none. Every pin joins two points of the mesh, and `pins()` lists each one.
 - `dissolve` drops just its point's pins. If there were two, their other ends are then pinned to

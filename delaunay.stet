@@ -22,8 +22,9 @@ pub const max_coordinate = geometry.max_coordinate
 pub type Coordinate = geometry.Coordinate
 pub type Point = geometry.Point
 
-// Names a point for as long as it's in its mesh, wherever it moves. A mesh never reuses an id, but
-// nothing ties an id to one mesh, so use it only with the mesh that it came from, or a copy.
+// Names a point for as long as it's in its mesh, wherever it moves. An id is good in the mesh that
+// gave it, and in copies taken after that. Anywhere else it may name a different point, and nothing
+// notices. That includes an earlier copy that you've gone back to for an undo.
 pub type PointId = sites.PointId
 
 // The corners run counterclockwise, and `a` is the least.

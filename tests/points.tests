@@ -62,6 +62,20 @@ test "a removed point's id never finds another point" {
   expect mesh.move(gone, at(1, 1)) fails :unknown_point(_)
 }
 
+test "an id is good in the mesh that gave it, and in copies taken after that" {
+  var mesh = Mesh<Int>.new()
+  a = mesh.insert(at(0, 0), 1)
+  saved = copy mesh
+  b = mesh.insert(at(10, 0), 2)
+  later = copy mesh
+  expect later.value(a) == 1 and later.value(b) == 2
+
+  // After this undo, b's id mustn't be used.
+  mesh = saved
+  c = mesh.insert(at(0, 10), 3)
+  expect mesh.value(a) == 1 and mesh.value(c) == 3 and later.value(b) == 2
+}
+
 test "the mesh is sound all the way down to nothing" (layout: Layout, seed: u32) {
   var rng = random.new(seed), mesh = Mesh<Int>.new(), positions = layout.picks(25, edit rng)
   var ids = positions.map(position => mesh.insert(position, 0))
