@@ -124,18 +124,17 @@ point's own pins count, and not a repeat's or one that just passes through it.
 
 With a million scattered points, on one core, a point takes about 1 µs in `insert_all`, 4 µs to
 insert by itself, 5 µs to interpolate, and 14 µs to move once there's a pin. The first pin copies
-the triangulation, and from then on each edit updates both. Dissolving a point costs about what a
-removal and a pinning do together.
+the triangulation, and from then on each edit updates both. Dissolving a point costs at most about
+what a removal and a pinning do together.
 
 An edit costs more if it changes many edges, or is beside a vertex that has many edges. Inserting a
 grid row by row changes a row of edges each time, which `insert_all` avoids. A removal or an
-unpinning that has taken as long as building the mesh again does that instead. A long pin takes
-about as long as building a mesh of the points beside it. test/scale.stet times each call on large
-meshes, including a grid, a chain, a wheel and piles of repeats.
+unpinning that has taken as long as building the mesh again does that instead. A long pin takes up
+to about as long as building a mesh of the points beside it. test/scale.stet times each call on
+large meshes, including a grid, a chain, a wheel and piles of repeats.
 
 With 500,000 points of rolling ground:
-- A spot takes about 2 µs, which is less than an interpolation. Beside one very long pin between
-  straight rows of points, it takes up to about five times as long as one.
+- A spot takes about 2 µs, which is less than an interpolation.
 - A section takes about 0.5 µs a station, and 3 to 15 µs to begin, even from far outside a long
   hull.
 - Contouring takes 0.15 s to read the mesh, and the rest follows the length of the lines. 200 levels
@@ -143,12 +142,61 @@ With 500,000 points of rolling ground:
 
 test/surface.stet times these.
 
-**Three edits are slow.**
-- Moving a point that has k pins takes k² steps: 8 ms for 1,000 pins, and 3 to 6 s for 20,000.
+On long rows of points, whether they're straight, rough or turned:
+- Dissolving a kerb from end to end takes 2 to 3 s on a road of 5,000 points a row. Each dissolve
+  moves a fan of edges, so twice the length takes four times as long. Shuffled, it takes 0.05 s.
+- The nearest point takes 3 to 5 µs, however far it is from a row or a fence of 100,000.
+- A spot beside a long pin takes up to about 10 µs, between rows of 250,000 and right up to the
+  pin's ends. A short section takes about 15 µs.
+- Pinning a row's first point to each of 2,000 others takes under a second.
+
+test/rows.stet times these.
+
+**Some edits are slow.**
+- Moving every point of a road in order changes a long row of edges each time: one to three minutes
+  for 20,000 points a row. See below for a quick way.
+- Inserting points in order along a pin does too: 10 to 15 s for 20,000. `insert_all` takes 0.1 s.
+- So does removing a grid row by row, or an outline in order: 4 s for an oval of 25,000 points.
+- Thinning a kerb in order by `remove` and `pin` takes about 25 s for 2,000 points. Use `dissolve`.
+- Moving a point that has k pins takes k² steps: 8 ms for 1,000 pins, and 3 to 6 s for 20,000. If
+  they overlap along a row, moving it or releasing them all takes k³: about 4 s for 2,000.
 - Moving or removing a point that has k edges can take k² flips, until a rebuild takes over. Among a
   million points, that's 0.1 s for 5,000 edges and 6 s for 50,000.
-- Removing a grid row by row, or an outline in order, changes many edges each time: 4 s for an oval
-  of 25,000 points.
+
+**Some readings are slow.**
+- Interpolating where a position has thousands of natural neighbours, as it does in the gaps between
+  dense rows, takes milliseconds a call. So does `weights`.
+- A lone point that faces a long row is joined to all of it. With a row of 100,000, reading beside
+  that point takes 0.5 ms for `nearest` and 20 ms to interpolate. A spot there is quick.
+- A section that passes exactly through such a point, or through the end of a long pin, looks at
+  each of its edges: 1.5 ms for 100,000.
+
+**To shift a whole survey,** move its points in a shuffled order, which takes under a second for
+that road. Release the pins first, or one that has moved may be refused for crossing one that
+hasn't. The points keep their ids.
+
+```stet
+import geo/delaunay { Mesh, Point }
+import random
+
+// This panics if a point would leave the range of coordinates.
+fn shift(edit mesh: Mesh<Int>, dx: Int, dy: Int) {
+  pins = mesh.pins()
+  for pin in pins { _ = mesh.unpin(pin.from, pin.to) }
+
+  var ids = mesh.ids(), rng = random.new(1)
+  rng.shuffle(edit ids)
+  for id in ids {
+    from = mesh.position(id) else panic("it was listed")
+    mesh.move(id, Point { x: from.x + dx, y: from.y + dy })
+  }
+
+  for pin in pins { mesh.pin(pin.from, pin.to) }
+}
+```
+
+If you don't need the ids, it's quicker still to load the shifted points into a new mesh with
+`insert_all`, and pin them there.
 
 ## What's proved
 
@@ -235,6 +283,10 @@ answers are rounded well.
   repeats takes over 12 µs, or if dissolving takes over three times as long as removing and pinning.
   test/surface.stet fails if a spot costs far more than an interpolation, a section from outside far
   more than a short one inside, or 200 levels over 20 times as much as one.
+- test/rows.stet fails if a job on long rows passes its limit: 10 s for the kerb, 2 s for 100,000
+  nearest points or the overlapping pins, and 1 s for 10,000 spots or sections at a pin's end. It
+  also fails if noise in the rows doubles the time of a spot or a section. tests/rows.tests counts
+  the work of the same jobs, on rows that are turned, mirrored and roughened at random.
 
 ## What's checked at run time
 

@@ -28,14 +28,18 @@ fn road(length: Int, noise: Int = 0) -> (Mesh<Int>, List<PointId>) {
   (mesh, ids[length..2 * length])
 }
 
+fn pin_in_turn(edit mesh: Mesh<Int>, line: [PointId]) {
+  for i in 1..line.size {
+    mesh.pin(line[i - 1], line[i]) catch e { panic("{e}") }
+  }
+}
+
 type Order = eastward | westward | shuffled
 
 // Pins each point of a road's middle row to the next, and dissolves all but its ends.
 fn dissolved_kerb(length: Int, order: Order, limit: Duration, noise: Int = 0) -> Mesh<Int> {
   var (mesh, kerb) = road(length, noise)
-  for i in 1..length {
-    mesh.pin(kerb[i - 1], kerb[i]) catch e { panic("{e}") }
-  }
+  pin_in_turn(edit mesh, kerb)
 
   var inner = copy kerb[1..length - 1], rng = random.new(2)
   match order {
@@ -201,6 +205,30 @@ fn overlapping_pins() {
   check(mesh.unpin(row[0], row[1]) and pinned_edges(mesh) == 1998, "the first is still held")
 }
 
+// This is the way that README.md recommends.
+fn shifted_road() {
+  var (mesh, kerb) = road(20_000)
+  pin_in_turn(edit mesh, kerb)
+  timed("road: shift it in a shuffled order", 10s, () => {
+    pins = mesh.pins()
+    for pin in pins { _ = mesh.unpin(pin.from, pin.to) }
+
+    var ids = mesh.ids(), rng = random.new(1)
+    rng.shuffle(edit ids)
+    for id in ids {
+      from = mesh.position(id) else panic("it was listed")
+      mesh.move(id, at(from.x + 3_000_000, from.y + 2_000_000)) catch e { panic("{e}") }
+    }
+
+    for pin in pins {
+      mesh.pin(pin.from, pin.to) catch e { panic("{e}") }
+    }
+  })
+
+  check(mesh.position(kerb[0]) == at(3_000_000, 2_005_000), "the points keep their ids")
+  check(pinned_edges(mesh) == 19_999, "the kerb is pinned again")
+}
+
 fn main() {
   kerbs()
   nearest_points()
@@ -208,4 +236,5 @@ fn main() {
   crest_ends(straight)
   rough_rows(straight)
   overlapping_pins()
+  shifted_road()
 }
