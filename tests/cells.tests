@@ -44,6 +44,30 @@ test "a lone point has the whole plane, and an empty mesh has no nearest point" 
   expect mesh.cell(id) is none and mesh.nearest(at(3, 3)) is none
 }
 
+test "the middle of a chain has a strip for its cell" {
+  mesh = mesh_of([at(0, 0), at(4, 0), at(10, 0)])
+  cell = try mesh.cell(mesh.ids()[1])
+  expect not cell.is_bounded()
+  expect cell.sides == [
+    Side { neighbour: at(0, 0), start: none, end: none },
+    Side { neighbour: at(10, 0), start: none, end: none },
+  ]
+
+  part = cell.within(at(-5, -1), at(20, 1))
+  expect part.corners.map(c => (c.x, c.y)) == [(7.0, -1.0), (7.0, 1.0), (2.0, 1.0), (2.0, -1.0)]
+  expect part.area() == 10.0
+}
+
+test "the oldest point at a vertex is the nearest, though it arrived last" {
+  var mesh = mesh_of([at(9, 9), at(0, 0), at(4, 0)])
+  [a, b, c] = mesh.ids() else panic("there are three")
+  expect mesh.nearest(at(2, 0)) == b
+  mesh.move(a, at(0, 0))
+  expect mesh.nearest(at(2, 0)) == a and mesh.nearest(at(3, 0)) == c
+  _ = mesh.remove(a)
+  expect mesh.nearest(at(2, 0)) == b
+}
+
 test "a cell has the sides that a search of all pairs finds, despite pins" (
   layout: Layout,
   seed: u32,

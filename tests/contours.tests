@@ -166,6 +166,27 @@ test "piles of repeats at the ends of the range are contoured exactly" {
   expect_contours(mesh, [far, far - 1, 0, 1 - far, -far])
 }
 
+fn heights_across(mesh: Mesh<Int>) -> List<F64> {
+  mesh.section(at(20, -10), at(20, 30), value => value).map(station => station.height)
+}
+
+test "a height is corrected in place, and a copy keeps the old one" {
+  var mesh = ridge()
+  saved = copy mesh
+  north = mesh.ids()[3]
+  edit height = mesh.value(north) else panic("it was listed")
+  height = 40
+  expect heights_across(mesh) == [30.0, 50.0, 45.0]
+  expect lines_at(mesh, 30) == [open([(20.0, 5.0), (60.0, 5.0)])]
+  expect heights_across(saved) == [30.0, 50.0, 35.0] and lines_at(saved, 30).size == 2
+}
+
+test "heights go up to 1,000,000,000 either way" {
+  sign = each(1, -1)
+  expect Height.of(sign * 1_000_000_000) == sign * 1_000_000_000
+  expect Height.of(sign * 1_000_000_001) is none
+}
+
 unique type Reading { height: Height? }
 data Unread {}
 

@@ -134,3 +134,16 @@ test "a pin to a point's repeat is one of its own" {
   expect mesh.dissolve(middle) == 52
   expect mesh.pins() == [Pin { from: west, to: repeat }] and held(mesh) == [(at(0, 10), at(40, 12))]
 }
+
+test "two pins along one edge count as two" {
+  var mesh = mesh_of([at(0, 0), at(0, 0), at(10, 5), at(20, 0)])
+  [a, b, m, c] = mesh.ids() else panic("there are four")
+  for other in [a, b, c] { mesh.pin(m, other) }
+  expect held(mesh).size == 2
+  expect mesh.dissolve(m) fails :junction(2)
+
+  expect mesh.unpin(m, b)
+  expect mesh.dissolve(m) == 2
+  expect mesh.pins() == [Pin { from: a, to: c }]
+  expect mesh.edges() == [Edge { from: at(0, 0), to: at(20, 0), is_pinned: true }]
+}

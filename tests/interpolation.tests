@@ -1,4 +1,4 @@
-import delaunay { Mesh, Point, Share }
+import delaunay { Edge, Mesh, Point, Share }
 import random
 import ./areas { area, rectangle, site_share }
 import ./layouts { Layout, add_pins, mesh_of }
@@ -25,6 +25,15 @@ test "a chain is interpolated along its length, and repeats split their weight" 
   mesh = mesh_of([at(0, 0), at(4, 4), at(4, 4)])
   expect weights_by_index(mesh, at(2, 2)) == [(0, 0.5), (1, 0.25), (2, 0.25)]
   expect weights_by_index(mesh, at(2, 3)) is none and weights_by_index(mesh, at(5, 5)) is none
+}
+
+test "on the hull, a spot and interpolation have the very same weights" {
+  mesh = mesh_of([at(0, 0), at(3, 6), at(9, 0)])
+  expect weights_by_index(mesh, at(1, 2)) == [(0, 2.0 / 3.0), (1, 1.0 / 3.0)]
+  spot = try mesh.spot(at(1, 2))
+  expect spot.on == :edge(Edge { from: at(0, 0), to: at(3, 6), is_pinned: false })
+  expect spot.weights == mesh.weights(at(1, 2))
+  expect mesh.weights(at(1, 3)).is_empty() and mesh.spot(at(1, 3)) is none
 }
 
 unique type Deed { owner: Text }

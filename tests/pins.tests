@@ -58,6 +58,23 @@ test "a pin follows its point, unless that would drag it across another" {
   expect held(mesh).has((at(0, 1), at(2, 0)))
 }
 
+test "a pinned point may jump over a pin, as long as its own ends up clear" {
+  var mesh = mesh_of([at(-8, 0), at(8, 0), at(10, 1), at(0, 5)])
+  ids = mesh.ids()
+  mesh.pin(ids[0], ids[1])
+  mesh.pin(ids[2], ids[3])
+  expect mesh.move(ids[3], at(-3, -5)) fails :would_cross(Pin { from: 0, to: 1 })
+  expect mesh.position(ids[3]) == at(0, 5)
+
+  mesh.move(ids[3], at(0, -5))
+  expect held(mesh) == [(at(-8, 0), at(8, 0)), (at(0, -5), at(10, 1))]
+
+  // Its pin now runs through the end of the other.
+  mesh.move(ids[3], at(-2, -5))
+  expect mesh.pins().size == 2
+  expect held(mesh) == [(at(-8, 0), at(8, 0)), (at(-2, -5), at(8, 0)), (at(8, 0), at(10, 1))]
+}
+
 test "a pin between repeats holds nothing until they part" {
   var mesh = mesh_of(kite + [at(-8, 0)])
   ids = mesh.ids()

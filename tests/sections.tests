@@ -103,6 +103,18 @@ test "a section gives a shared vertex the mean of its repeats" {
     == [station(10.0, 5.0, 0.0, 1.25), station(10.0, 10.0, 5.0, 2.5)]
 }
 
+test "a pin between repeats marks no station until they part" {
+  var mesh = ground([(0, 0, 10), (0, 0, 20), (10, 0, 40)])
+  ids = mesh.ids()
+  mesh.pin(ids[0], ids[1])
+  expect section(mesh, at(-5, 0), at(10, 0))
+    == [station(0.0, 0.0, 5.0, 15.0), station(10.0, 0.0, 15.0, 40.0)]
+
+  mesh.move(ids[1], at(0, 10))
+  expect section(mesh, at(-5, 0), at(10, 0))
+    == [station(0.0, 0.0, 5.0, 10.0, is_pinned: true), station(10.0, 0.0, 15.0, 40.0)]
+}
+
 test "a chain and a lone vertex have stations, and an empty mesh has none" {
   expect section(chain(), at(0, 5), at(5, 0)) == [station(2.5, 2.5, 12.5.sqrt(), 2.5)]
   expect section(chain(), at(40, 40), at(5, 5)) == [
