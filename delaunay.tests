@@ -2,9 +2,10 @@
 
 import random
 import ./core/graph { Graph }
+import ./tests/helpers/positions { at }
 import ./tests/layouts { Layout }
 import ./tests/model { expect_edits_agree }
-import ./tests/rules { at, expect_sound }
+import ./tests/rules { expect_sound }
 
 // A mesh that's rebuilt whenever a removal or an unpinning needs any flip at all, and that plans
 // the sides of every pin that does.

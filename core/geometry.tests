@@ -1,6 +1,6 @@
-const far = max_coordinate
+import ../tests/helpers/positions { at }
 
-fn at(x: Coordinate, y: Coordinate) -> Point { Point { x, y } }
+const far = max_coordinate
 
 expect Point.of(far, -far) == at(far, -far)
 expect Point.of(far + 1, 0) is none and Point.of(0, Int.min_value()) is none

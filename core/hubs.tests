@@ -1,8 +1,7 @@
 import random
 import ./geometry { Coordinate, max_coordinate }
 import ./triangulation { Pin, Triangulation }
-
-fn at(x: Int, y: Int) -> Point { Point.of(x, y) else panic("a test's points are in range") }
+import ../tests/helpers/positions { at }
 
 test "bearings rise counterclockwise, even between the closest directions" {
   far = max_coordinate

@@ -1,7 +1,6 @@
 import random
 import ./triangulation { Triangulation }
-
-fn at(x: Int, y: Int) -> Point { Point.of(x, y) else panic("a test's points are in range") }
+import ../tests/helpers/positions { at }
 
 // Shapes whose hulls have many edges.
 type Shape = row | column | slope | strip | frame | lens

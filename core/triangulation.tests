@@ -1,8 +1,7 @@
 import random
 import sim
 import tasks
-
-fn at(x: Int, y: Int) -> Point { Point.of(x, y) else panic("a test's points are in range") }
+import ../tests/helpers/positions { at, at_rounded }
 
 // Each position's vertex is its index.
 fn triangulate(positions: [Point]) -> Triangulation {
@@ -37,13 +36,11 @@ test "an unpinning rebuilds the mesh only if its flips would take longer" {
   expect is_rebuilt_by_unpinning(1000)
 }
 
-fn whole(x: F64) -> Int { x.to_int() else panic("it's finite") }
-
 // The same, for removing the hub of an ellipse.
 fn is_rebuilt_by_removal(rim_size: Int) -> Bool {
   rim = List.filled_by(rim_size, i => {
     angle = 6.28 * F64(i) / F64(rim_size)
-    at(whole(1e9 * angle.cos()), whole(8e8 * angle.sin()))
+    at_rounded(1e9 * angle.cos(), 8e8 * angle.sin())
   })
 
   var mesh = triangulate(rim + [at(0, 0)])

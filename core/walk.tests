@@ -1,6 +1,4 @@
-import ./geometry { Coordinate }
-
-fn at(x: Coordinate, y: Coordinate) -> Point { Point { x, y } }
+import ../tests/helpers/positions { at }
 
 // A square with corners 0 to 3, counterclockwise, and the diagonal between 1 and 3.
 fn square() -> Graph {

@@ -3,8 +3,7 @@
 
 import delaunay { Edge, Mesh, Point, PointId }
 import random
-
-fn at(x: Int, y: Int) -> Point { Point.of(x, y) else panic("the layouts are in range") }
+import ../tests/helpers/positions { at }
 
 fn check(is_true: Bool, what: Str) {
   if not is_true { panic("it isn't true that {what}") }

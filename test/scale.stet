@@ -4,8 +4,7 @@
 import delaunay { Mesh, Point, PointId, max_coordinate }
 import math { tau }
 import random { Rng }
-
-fn at(x: Int, y: Int) -> Point { Point.of(x, y) else panic("the layouts are in range") }
+import ../tests/helpers/positions { at, at_rounded }
 
 fn check(is_true: Bool, what: Str) {
   if not is_true { panic("it isn't true that {what}") }
@@ -165,7 +164,7 @@ fn wheel(count: Int) {
   timed("wheel: insert the rim", count, () => {
     _ = mesh.insert_all(List.filled_by(count, i => {
       angle = tau * F64(i) / F64(count)
-      (at(whole(radius * angle.cos()), whole(radius * angle.sin())), 0.0)
+      (at_rounded(radius * angle.cos(), radius * angle.sin()), 0.0)
     }))
   })
 
@@ -289,8 +288,6 @@ fn piles(count: Int) {
 
   check(mesh.size() == 0 and mesh.edges().is_empty(), "nothing is left")
 }
-
-fn whole(x: F64) -> Int { x.round().to_int() else panic("the wheel is in range") }
 
 fn main() {
   count = if Env.args() is [arg] {

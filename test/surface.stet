@@ -5,9 +5,8 @@
 import delaunay { Corner, Height, Mesh, Point, Share, max_coordinate }
 import math { tau }
 import random
+import ../tests/helpers/positions { at, at_rounded, rounded }
 
-fn at(x: Int, y: Int) -> Point { Point.of(x, y) else panic("the layouts are in range") }
-fn whole(x: F64) -> Int { x.round().to_int() else panic("it's finite") }
 fn mean(shares: [Share<Int>]) -> F64 { shares.sum(share => share.weight * F64(share.value)) }
 
 fn check(is_true: Bool, what: Str) {
@@ -34,7 +33,7 @@ const side = 10_000_000
 
 fn rolling_height(position: Point) -> Int {
   (x, y) = (F64(position.x) / F64(side), F64(position.y) / F64(side))
-  whole(35_000.0 * (23.0 * x).sin() * (19.0 * y).cos() + 15_000.0 * (41.0 * x + 53.0 * y).sin())
+  rounded(35_000.0 * (23.0 * x).sin() * (19.0 * y).cos() + 15_000.0 * (41.0 * x + 53.0 * y).sin())
 }
 
 fn rolling_ground(count: Int) -> Mesh<Int> {
@@ -151,7 +150,7 @@ fn ring(count: Int, usual: Duration) {
   radius = F64(max_coordinate / 2)
   rim = List.filled_by(count, i => {
     angle = tau * F64(i) / F64(count)
-    at(whole(radius * angle.cos()), whole(radius * angle.sin()))
+    at_rounded(radius * angle.cos(), radius * angle.sin())
   })
 
   var mesh = Mesh<Int>.new()

@@ -4,8 +4,8 @@ import ./fractions { Fraction, is_close }
 import ./grounds {
   chain, exact_height, ground, pick_height, random_ground, ridge, square, unpinned_ridge,
 }
+import ./helpers/positions { at }
 import ./layouts { Layout }
-import ./rules { at }
 
 // An edge that a level crosses.
 data Slope { high: Point, low: Point }

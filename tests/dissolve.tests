@@ -1,8 +1,8 @@
 import delaunay { Edge, Mesh, Pin, Point, PointId }
 import ./grounds { ground }
+import ./helpers/positions { at }
 import ./layouts { mesh_of }
 import ./pins { held }
-import ./rules { at }
 
 // The ids of the crest's points.
 const west: PointId = 0

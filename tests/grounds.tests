@@ -3,8 +3,8 @@
 import delaunay { Mesh, Point, max_coordinate }
 import random { Rng }
 import ./fractions { Fraction }
+import ./helpers/positions { at }
 import ./layouts { Layout, add_pins }
-import ./rules { at }
 
 // Each point is given as x, y and its height.
 pub fn ground(points: [(Int, Int, Int)]) -> Mesh<Int> {

@@ -1,8 +1,9 @@
 import delaunay { Edge, Mesh, Point, Share }
 import random
 import ./areas { area, rectangle, site_share }
+import ./helpers/positions { at }
 import ./layouts { Layout, add_pins, mesh_of }
-import ./rules { at, distinct_sorted, is_in_hull }
+import ./rules { distinct_sorted, is_in_hull }
 import ./shares { expect_weights }
 
 // Each point's value is its index.

@@ -2,7 +2,7 @@
 
 import delaunay { Mesh, Point, max_coordinate }
 import random { Rng }
-import ./rules { at }
+import ./helpers/positions { at }
 
 pub type Layout =
   | tiny_grid

@@ -4,9 +4,10 @@
 import delaunay { Height, Mesh, Point, PointId, Refusal }
 import random { Rng }
 import ./contours { expect_contours }
+import ./helpers/positions { at }
 import ./layouts { Layout }
 import ./neighbours { expect_cells, expect_nearest }
-import ./rules { at, cross, expect_sound }
+import ./rules { cross, expect_sound }
 import ./sections { expect_section }
 import ./shares { expect_weights }
 import ./spots { expect_spot }

@@ -1,6 +1,7 @@
 import delaunay { Edge, Mesh, Pin, Point, Refusal }
+import ./helpers/positions { at }
 import ./layouts { mesh_of }
-import ./rules { at, expect_sound }
+import ./rules { expect_sound }
 
 // West, east, south and north. Left alone, the mesh joins south to north.
 const kite: List<Point> = [at(-8, 0), at(8, 0), at(0, -1), at(0, 1)]

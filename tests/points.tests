@@ -1,7 +1,8 @@
 import delaunay { Edge, Mesh, Triangle }
 import random
+import ./helpers/positions { at, at_rounded }
 import ./layouts { Layout, add_pins, mesh_of }
-import ./rules { at, expect_sound }
+import ./rules { expect_sound }
 
 test "collinear points form a chain, until one leaves the line" {
   var mesh = Mesh<Int>.new()
@@ -105,12 +106,10 @@ test "a batch gives the same mesh and ids as one insert after another" (layout: 
   expect batched.insert(at(0, 0), 0) == singly.insert(at(0, 0), 0)
 }
 
-fn whole(x: F64) -> Int { x.to_int() else panic("it's finite") }
-
 test "the hub of an ellipse can be removed, though that needs too many flips" {
   positions = List.filled_by(1000, i => {
     angle = F64(i) / 159.2
-    at(whole(1e9 * angle.cos()), whole(8e8 * angle.sin()))
+    at_rounded(1e9 * angle.cos(), 8e8 * angle.sin())
   })
 
   var mesh = mesh_of(positions)

@@ -7,8 +7,9 @@ import random { Rng }
 import ../core/geometry { squared_distance, twice_area }
 import ../core/graph { Graph }
 import ./grounds { positions_of }
+import ./helpers/positions { at_rounded }
 import ./neighbours { expect_nearest }
-import ./rules { at, expect_sound }
+import ./rules { expect_sound }
 import ./spots { expect_spot }
 
 // Counting calls is slow, so each test draws just this many layouts.
@@ -25,11 +26,9 @@ fn Survey.pick(edit rng: Rng) -> Survey {
   Survey { cos, sin, is_mirrored: rng.chance(0.5), noise: [0, 0, 1, 19, 50][rng.below(5)] }
 }
 
-fn whole(x: F64) -> Int { x.round().to_int() else panic("it's finite") }
-
 fn Survey.place(self, along: Int, across: Int) -> Point {
   (x, y) = (F64(along), F64(if @is_mirrored { -across } else { across }))
-  at(whole(x * @cos - y * @sin), whole(x * @sin + y * @cos))
+  at_rounded(x * @cos - y * @sin, x * @sin + y * @cos)
 }
 
 // A row of points that are 1,000 apart.

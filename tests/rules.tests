@@ -2,8 +2,6 @@
 
 import delaunay { Mesh, Point }
 
-pub fn at(x: Int, y: Int) -> Point { Point.of(x, y) else panic("a test's points are in range") }
-
 pub fn turn(a: Point, b: Point, c: Point) -> i128 {
   i128(a.x) * (b.y - c.y) + i128(b.x) * (c.y - a.y) + i128(c.x) * (a.y - b.y)
 }

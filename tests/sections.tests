@@ -4,8 +4,9 @@ import ./fractions { Fraction, is_close }
 import ./grounds {
   chain, embankment, exact_height, ground, positions_of, random_ground, ridge, square,
 }
+import ./helpers/positions { at }
 import ./layouts { Layout }
-import ./rules { at, cross, distinct_sorted, turn }
+import ./rules { cross, distinct_sorted, turn }
 import ./spots { dot, plain_spot }
 
 // A station, and what fraction of the segment comes before it.

@@ -3,8 +3,9 @@ import random
 import ./grounds {
   chain, embankment, ground, positions_of, random_ground, ridge, square, unpinned_ridge,
 }
+import ./helpers/positions { at }
 import ./layouts { Layout }
-import ./rules { at, is_in_hull, turn }
+import ./rules { is_in_hull, turn }
 
 // Searches the lists for what a position is on. Each corner's number is in proportion to its
 // weight.
