@@ -4,18 +4,7 @@
 import delaunay { Edge, Mesh, Point, PointId }
 import random
 import ../tests/helpers/positions { at }
-
-fn check(is_true: Bool, what: Str) {
-  if not is_true { panic("it isn't true that {what}") }
-}
-
-fn timed(what: Str, limit: Duration, work: fn()) {
-  start = Clock.monotonic()
-  work()
-  taken = Clock.monotonic() - start
-  Console.print("{what.pad_end(52)}{taken.ms()} ms")
-  check(taken < limit, "\"{what}\" takes under {limit}")
-}
+import ./helpers/timing { check, compare, timed }
 
 // Three rows, with up to `noise` added to each y. Also returns the middle row, from west to east.
 fn road(length: Int, noise: Int = 0) -> (Mesh<Int>, List<PointId>) {
@@ -161,20 +150,8 @@ fn crest_ends(mesh: Mesh<Int>) {
   }
 }
 
-// Each time is the best of five, which take turns, since the machine may be busy.
-fn compare(what: Str, straight: Mesh<Int>, rough: Mesh<Int>, work: fn(Mesh<Int>)) {
-  var without = 1h, with_noise = 1h
-  for _ in 0..5 {
-    start = Clock.monotonic()
-    work(straight)
-    halfway = Clock.monotonic()
-    work(rough)
-    with_noise = min(with_noise, Clock.monotonic() - halfway)
-    without = min(without, halfway - start)
-  }
-
-  Console.print("{what.pad_end(52)}{with_noise.ms()} ms, and {without.ms()} ms with no noise")
-  check(with_noise <= without * 2, "noise at most doubles the time of \"{what}\"")
+fn despite_noise(what: Str, rough: Mesh<Int>, straight: Mesh<Int>, work: readonly fn(Mesh<Int>)) {
+  compare(what, _ => work(rough), "with no noise", _ => work(straight), factor: 2, rounds: 5)
 }
 
 fn rough_rows(straight: Mesh<Int>) {
@@ -184,8 +161,8 @@ fn rough_rows(straight: Mesh<Int>) {
 
   var rng = random.new(2)
   goals = List.filled_by(20_000, _ => at(rng.below(249_999_000), rng.between(1, 10_000)))
-  compare("rough rows: spots between them", straight, rough, mesh => take_spots(mesh, goals))
-  compare("rough rows: short sections", straight, rough, mesh => take_sections(mesh, goals))
+  despite_noise("rough rows: spots between them", rough, straight, mesh => take_spots(mesh, goals))
+  despite_noise("rough rows: short sections", rough, straight, mesh => take_sections(mesh, goals))
 }
 
 fn pinned_edges(mesh: Mesh<Int>) -> Int { mesh.edges().count(edge => edge.is_pinned) }

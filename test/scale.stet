@@ -5,24 +5,8 @@ import delaunay { Mesh, Point, PointId, max_coordinate }
 import math { tau }
 import random { Rng }
 import ../tests/helpers/positions { at, at_rounded }
-
-fn check(is_true: Bool, what: Str) {
-  if not is_true { panic("it isn't true that {what}") }
-}
-
-// A job fails if it takes longer than this for each point. The slowest needs about 15 µs, which
-// leaves room for a slow or busy machine, while the valley needs 500 µs without its rebuild.
-const limit_per_point = 200us
-
-// The same, for jobs that change few edges or none, and need about 1 µs.
-const limit_for_light_jobs = 12us
-
-fn timed(what: Str, count: Int, work: fn(), limit: Duration = limit_per_point) {
-  start = Clock.monotonic()
-  work()
-  taken = Clock.monotonic() - start
-  Console.print("{what.pad_end(52)}{taken.ms()} ms")
-  check(taken <= limit * count, "\"{what}\" takes at most {limit} a point")
+import ./helpers/timing {
+  check, compare, light_limit_per_point, limit_per_point, point_count, timed,
 }
 
 fn anywhere(edit rng: Rng) -> Point {
@@ -42,17 +26,20 @@ fn scattered(count: Int) {
   var rng = random.new(1), mesh = Mesh<F64>.new()
   corners = [at(-far, -far), at(far, -far), at(far, far), at(-far, far)]
   points = (corners + List.filled_by(count - 4, _ => anywhere(edit rng))).map(p => (p, F64(p.x)))
-  timed("scattered: insert each", count, () => {
+  timed("scattered: insert each", limit_per_point * count, () => {
     for (position, value) in points { _ = mesh.insert(position, value) }
   })
 
   var batched = Mesh<F64>.new()
-  timed("scattered: insert all at once", count, () => { _ = batched.insert_all(points) })
-  timed("scattered: list the triangles", count, () => {
+  timed("scattered: insert all at once", limit_per_point * count, () => {
+    _ = batched.insert_all(points)
+  })
+
+  timed("scattered: list the triangles", limit_per_point * count, () => {
     check(twice_covered(mesh) == 8 * far * far, "the triangles cover the square")
   })
 
-  timed("scattered: interpolate as many times", count, () => {
+  timed("scattered: interpolate as many times", limit_per_point * count, () => {
     for _ in 0..count {
       goal = anywhere(edit rng)
       x = mesh.interpolate(goal, shares => shares.sum(share => share.weight * share.value))
@@ -61,27 +48,31 @@ fn scattered(count: Int) {
   })
 
   ids = mesh.ids()
-  timed("scattered: find each as the nearest", count, () => {
+  timed("scattered: find each as the nearest", limit_per_point * count, () => {
     for id in ids {
       check(mesh.nearest(points[Int(id)].0) == id, "a point is nearest to itself")
     }
   })
 
-  timed("scattered: measure each cell", count, () => {
+  timed("scattered: measure each cell", limit_per_point * count, () => {
     total =
       ids.sum(id => (mesh.cell(id) else panic("no cell")).within(corners[0], corners[2]).area())
     check((total / F64(4 * far * far) - 1.0).abs() < 1e-9, "the cells cover the square")
   })
 
-  timed("scattered: pin a diagonal", count, () => mesh.pin(ids[0], ids[2]) catch e { panic("{e}") })
-  timed("scattered: move each, with the pin", count, () => {
+  timed(
+    "scattered: pin a diagonal",
+    limit_per_point * count,
+    () => mesh.pin(ids[0], ids[2]) catch e { panic("{e}") },
+  )
+  timed("scattered: move each, with the pin", limit_per_point * count, () => {
     for id in ids[4..] {
       mesh.move(id, anywhere(edit rng)) catch e { panic("{e}") }
     }
   })
 
   check(twice_covered(mesh) == 8 * far * far, "the triangles still cover the square")
-  timed("scattered: remove each", count, () => remove_all(edit mesh))
+  timed("scattered: remove each", limit_per_point * count, () => remove_all(edit mesh))
 }
 
 fn remove_all(edit mesh: Mesh<F64>) {
@@ -93,12 +84,12 @@ fn remove_all(edit mesh: Mesh<F64>) {
 fn grid(count: Int) {
   side = count.isqrt()
   var mesh = Mesh<F64>.new()
-  timed("grid: insert all at once", count, () => {
+  timed("grid: insert all at once", limit_per_point * count, () => {
     _ = mesh.insert_all(List.filled_by(side * side, i => (at(i % side, i / side), 0.0)))
   })
 
   ids = mesh.ids()
-  timed("grid: pin a long ridge across each band of rows", count, () => {
+  timed("grid: pin a long ridge across each band of rows", limit_per_point * count, () => {
     for row in 0..side - 7 by 7 {
       mesh.pin(ids[row * side], ids[(row + 8) * side - 1]) catch e { panic("{e}") }
     }
@@ -110,11 +101,11 @@ fn grid(count: Int) {
 // One point beside a long chain is joined to all of it.
 fn chain(count: Int) {
   var mesh = Mesh<F64>.new()
-  timed("chain: insert all at once", count, () => {
+  timed("chain: insert all at once", limit_per_point * count, () => {
     _ = mesh.insert_all(List.filled_by(count, i => (at(3 * i, -2 * i), 0.0)))
   })
 
-  timed("chain: add and remove a point beside it", count, () => {
+  timed("chain: add and remove a point beside it", limit_per_point * count, () => {
     apex = mesh.insert(at(5, 5), 0.0)
     check(mesh.triangles().size == count - 1, "each link has a triangle")
     _ = mesh.remove(apex)
@@ -126,13 +117,13 @@ fn chain(count: Int) {
 // A pin between two rows cuts every edge that joins them.
 fn valley(count: Int) {
   var mesh = Mesh<F64>.new()
-  timed("valley: insert all at once", count, () => {
+  timed("valley: insert all at once", limit_per_point * count, () => {
     _ = mesh.insert_all(List.filled_by(count, i => (at(i / 2, i % 2 * 1000), 0.0)))
   })
 
   (west, east) = (mesh.insert(at(-1, 500), 0.0), mesh.insert(at(count / 2 + 1, 501), 0.0))
   before = mesh.edges()
-  timed("valley: pin and unpin its floor", count, () => {
+  timed("valley: pin and unpin its floor", limit_per_point * count, () => {
     mesh.pin(west, east) catch e { panic("{e}") }
     _ = mesh.unpin(west, east)
   })
@@ -150,7 +141,7 @@ fn plot(count: Int) {
 
   var mesh = Mesh<F64>.new()
   ids = mesh.insert_all(posts.map(post => (post, 0.0)))
-  timed("plot: pin a diagonal", count, () => {
+  timed("plot: pin a diagonal", limit_per_point * count, () => {
     mesh.pin(ids[0], ids[width + height]) catch e { panic("{e}") }
   })
 
@@ -161,7 +152,7 @@ fn plot(count: Int) {
 fn wheel(count: Int) {
   radius = F64(max_coordinate)
   var mesh = Mesh<F64>.new()
-  timed("wheel: insert the rim", count, () => {
+  timed("wheel: insert the rim", limit_per_point * count, () => {
     _ = mesh.insert_all(List.filled_by(count, i => {
       angle = tau * F64(i) / F64(count)
       (at_rounded(radius * angle.cos(), radius * angle.sin()), 0.0)
@@ -169,7 +160,7 @@ fn wheel(count: Int) {
   })
 
   before = mesh.edges()
-  timed("wheel: add, measure and remove the hub", count, () => {
+  timed("wheel: add, measure and remove the hub", limit_per_point * count, () => {
     hub = mesh.insert(at(0, 0), 0.0)
     cell = mesh.cell(hub) else panic("no cell")
     part = cell.within(at(-max_coordinate, -max_coordinate), at(max_coordinate, max_coordinate))
@@ -185,7 +176,7 @@ fn mast(count: Int) {
   var rng = random.new(1), mesh = Mesh<F64>.new()
   customers = mesh.insert_all(List.filled_by(count, _ => (anywhere(edit rng), 0.0)))
   hub = mesh.insert(at(0, 0), 0.0)
-  timed("mast: pin it to each point", count, () => {
+  timed("mast: pin it to each point", limit_per_point * count, () => {
     for customer in customers {
       mesh.pin(hub, customer) catch e { panic("{e}") }
     }
@@ -195,31 +186,37 @@ fn mast(count: Int) {
 }
 
 // Dissolves points that each have two pins. That may take at most three times as long as removing
-// them and pinning their neighbours. Each time is the best of three, since the machine may be busy.
+// them and pinning their neighbours.
 fn dissolve_each(what: Str, mesh: Mesh<F64>, ids: [PointId]) {
-  var dissolving = 1h, by_hand = 1h
-  for _ in 0..3 {
-    var dissolved = copy mesh, mended = copy mesh
-    start = Clock.monotonic()
-    for id in ids {
-      _ = dissolved.dissolve(id) catch e { panic("{e}") }
-    }
+  rounds = 3
+  var dissolved = List.filled(rounds, mesh), mended = List.filled(rounds, mesh)
+  compare(
+    what,
+    round => dissolve_all(edit dissolved[round], ids),
+    "by hand",
+    round => remove_and_pin_all(edit mended[round], ids),
+    factor: 3,
+    rounds: rounds,
+  )
 
-    halfway = Clock.monotonic()
-    for id in ids {
-      ends = mended.pinned_to(id)
-      _ = mended.remove(id)
-      mended.pin(ends[0], ends[1]) catch e { panic("{e}") }
-    }
-
-    by_hand = min(by_hand, Clock.monotonic() - halfway)
-    dissolving = min(dissolving, halfway - start)
-    check(dissolved.pins().size == 1, "the line is still joined")
-    check(dissolved.edges() == mended.edges(), "both ways give the same mesh")
+  for round, thinned in dissolved {
+    check(thinned.pins().size == 1, "the line is still joined")
+    check(thinned.edges() == mended[round].edges(), "both ways give the same mesh")
   }
+}
 
-  Console.print("{what.pad_end(52)}{dissolving.ms()} ms, and {by_hand.ms()} ms by hand")
-  check(dissolving <= by_hand * 3, "\"{what}\" costs about as much as removing and pinning")
+fn dissolve_all(edit mesh: Mesh<F64>, ids: [PointId]) {
+  for id in ids {
+    _ = mesh.dissolve(id) catch e { panic("{e}") }
+  }
+}
+
+fn remove_and_pin_all(edit mesh: Mesh<F64>, ids: [PointId]) {
+  for id in ids {
+    ends = mesh.pinned_to(id)
+    _ = mesh.remove(id)
+    mesh.pin(ends[0], ends[1]) catch e { panic("{e}") }
+  }
 }
 
 // A kerb wanders across scattered ground, and is thinned out in any order.
@@ -254,9 +251,9 @@ fn spike(count: Int) {
 // A logger that stood still gives the same position again and again.
 fn repeats(count: Int) {
   var mesh = Mesh<F64>.new()
-  timed("repeats: insert all at once", count, () => {
+  timed("repeats: insert all at once", light_limit_per_point * count, () => {
     _ = mesh.insert_all(List.filled(count, (at(7, 7), 0.0)))
-  }, limit: limit_for_light_jobs)
+  })
 
   check(mesh.points_at(at(7, 7)) == mesh.ids(), "they're listed oldest first")
 }
@@ -265,37 +262,32 @@ fn repeats(count: Int) {
 fn piles(count: Int) {
   spots = [at(0, 0), at(9, 0), at(0, 9)]
   var rng = random.new(1), mesh = Mesh<F64>.new(), ids = List<PointId>()
-  timed("piles: insert each", count, () => {
+  timed("piles: insert each", light_limit_per_point * count, () => {
     for _ in 0..count { ids.push(mesh.insert(spots[0], 0.0)) }
-  }, limit: limit_for_light_jobs)
+  })
 
-  timed("piles: find the nearest as many times", count, () => {
+  timed("piles: find the nearest as many times", light_limit_per_point * count, () => {
     for _ in 0..count {
       check(mesh.nearest(at(1, 1)) == ids[0], "the oldest is nearest")
     }
-  }, limit: limit_for_light_jobs)
+  })
 
   rng.shuffle(edit ids)
-  timed("piles: move each to one of three", count, () => {
+  timed("piles: move each to one of three", light_limit_per_point * count, () => {
     for id in ids {
       mesh.move(id, spots[rng.below(spots.size)]) catch e { panic("{e}") }
     }
-  }, limit: limit_for_light_jobs)
+  })
 
-  timed("piles: remove each, oldest first", count, () => {
+  timed("piles: remove each, oldest first", light_limit_per_point * count, () => {
     for id in mesh.ids() { _ = mesh.remove(id) }
-  }, limit: limit_for_light_jobs)
+  })
 
   check(mesh.size() == 0 and mesh.edges().is_empty(), "nothing is left")
 }
 
 fn main() {
-  count = if Env.args() is [arg] {
-    arg.to_int() else panic("give a number of points")
-  } else {
-    100_000
-  }
-
+  count = point_count(usual: 100_000)
   scattered(count)
   grid(count)
   chain(count)

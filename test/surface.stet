@@ -6,25 +6,9 @@ import delaunay { Corner, Height, Mesh, Point, Share, max_coordinate }
 import math { tau }
 import random
 import ../tests/helpers/positions { at, at_rounded, rounded }
+import ./helpers/timing { check, compare, limit_per_point, point_count, timed }
 
 fn mean(shares: [Share<Int>]) -> F64 { shares.sum(share => share.weight * F64(share.value)) }
-
-fn check(is_true: Bool, what: Str) {
-  if not is_true { panic("it isn't true that {what}") }
-}
-
-// The best of three runs, since the machine may be busy.
-fn timed(what: Str, work: fn()) -> Duration {
-  var best = 1h
-  for _ in 0..3 {
-    start = Clock.monotonic()
-    work()
-    best = min(best, Clock.monotonic() - start)
-  }
-
-  Console.print("{what.pad_end(52)}{best.ms()} ms")
-  best
-}
 
 const queries = 20_000
 
@@ -49,15 +33,13 @@ fn rolling_ground(count: Int) -> Mesh<Int> {
 fn spots(what: Str, mesh: Mesh<Int>, width: Int, depth: Int, factor: Int) {
   var rng = random.new(2)
   goals = List.filled_by(queries, _ => at(rng.below(width), rng.below(depth)))
-  interpolating = timed("{what}: interpolate {queries} times", () => {
-    check(goals.all(goal => mesh.interpolate(goal, mean) is not none), "the rectangle is covered")
-  })
-
-  blending = timed("{what}: blend as many spots", () => {
-    check(goals.all(goal => mesh.blend_spot(goal, mean) is not none), "the rectangle is covered")
-  })
-
-  check(blending <= interpolating * factor, "a spot costs about what an interpolation does")
+  compare(
+    "{what}: blend {queries} spots",
+    _ => check(goals.all(goal => mesh.blend_spot(goal, mean) is not none), "they're covered"),
+    "to interpolate",
+    _ => check(goals.all(goal => mesh.interpolate(goal, mean) is not none), "they're covered"),
+    factor: factor,
+  )
 }
 
 // One pin runs between two straight rows, so every triangle is in a fan from one of its ends. A
@@ -75,78 +57,83 @@ fn is_on_fence(corner: Corner) -> Bool {
   [corner.x, corner.y].any(coordinate => coordinate == 0.0 or coordinate == F64(side))
 }
 
-fn contours(mesh: Mesh<Int>) {
-  one = timed("ground: contour one level", () => { _ = mesh.contours([0], height => height) })
-  levels = List.filled_by(200, i => Height(500 * i - 50_000))
-  many = timed("ground: contour 200 levels", () => {
-    found = mesh.contours(levels, height => height)
-    check(found[20..180].all(lines => lines.any(line => line.is_closed)), "the hills have rings")
-    for lines in found {
-      for line in lines {
-        ends = [line.corners[0], line.corners[line.corners.size - 1]]
-        check(line.is_closed or ends.all(is_on_fence), "no line stops inside the hull")
-      }
+fn trace_200_levels(mesh: Mesh<Int>) {
+  found = mesh.contours(List.filled_by(200, i => Height(500 * i - 50_000)), height => height)
+  check(found[20..180].all(lines => lines.any(line => line.is_closed)), "the hills have rings")
+  for lines in found {
+    for line in lines {
+      ends = [line.corners[0], line.corners[line.corners.size - 1]]
+      check(line.is_closed or ends.all(is_on_fence), "no line stops inside the hull")
     }
-  })
-
-  check(many <= one * 20, "the levels share one pass over the mesh")
+  }
 }
 
-// Returns the time for short sections that stay inside the hull.
-fn sections(mesh: Mesh<Int>) -> Duration {
-  _ = timed("ground: 100 sections right across", () => {
+// The levels share one pass over the mesh.
+fn contours(ground: Mesh<Int>) {
+  compare(
+    "ground: contour 200 levels",
+    _ => trace_200_levels(ground),
+    "for one level",
+    _ => { _ = ground.contours([0], height => height) },
+    factor: 20,
+  )
+}
+
+fn long_sections(ground: Mesh<Int>) {
+  timed("ground: 100 sections right across", limit_per_point * ground.size(), () => {
     for i in 0..100 {
-      found = mesh.section(at(-side, side / 100 * i), at(2 * side, side / 2), height => height)
+      found = ground.section(at(-side, side / 100 * i), at(2 * side, side / 2), height => height)
       check(found.count(station => station.is_pinned) == 1, "each crosses the pin once")
     }
   })
-
-  step = 2 * side / mesh.size().isqrt()
-  timed("ground: {queries} short sections", () => {
-    var rng = random.new(3)
-    for _ in 0..queries {
-      from = at(rng.below(side - step), rng.below(side))
-      check(
-        mesh.section(from, at(from.x + step, from.y), height => height).size >= 2,
-        "it has ends",
-      )
-    }
-  })
 }
 
-// `section` is given a number below `count`, and takes a section that has few stations.
-fn from_outside(what: Str, count: Int, usual: Duration, section: fn(Int) -> Bool) {
-  taken = timed(what, () => {
-    var rng = random.new(4)
-    for _ in 0..queries {
-      check(section(rng.below(count)), "\"{what}\" has the right stations")
-    }
-  })
+// These stay inside the hull.
+fn take_short_sections(ground: Mesh<Int>) {
+  var rng = random.new(3)
+  step = 2 * side / ground.size().isqrt()
+  for _ in 0..queries {
+    from = at(rng.below(side - step), rng.below(side))
+    stations = ground.section(from, at(from.x + step, from.y), height => height)
+    check(stations.size >= 2, "it has ends")
+  }
+}
 
-  check(taken <= usual * 10, "\"{what}\" costs about what a short section does")
+// `section` is given a number below `count`, takes a section that has few stations, and says
+// whether they're right. It should cost about what a short one does on the rolling ground.
+fn from_outside(what: Str, count: Int, ground: Mesh<Int>, section: fn(Int) -> Bool) {
+  var rng = random.new(4)
+  numbers = List.filled_by(queries, _ => rng.below(count))
+  compare(
+    what,
+    _ => check(numbers.all(i => section(i)), "\"{what}\" has the right stations"),
+    "for short sections inside",
+    _ => take_short_sections(ground),
+    factor: 10,
+  )
 }
 
 // All of a road's points are on its hull. With one row, it's a chain.
-fn road(count: Int, rows: Int, usual: Duration) {
+fn road(count: Int, rows: Int, ground: Mesh<Int>) {
   (far, length) = (max_coordinate, count / rows)
   var mesh = Mesh<Int>.new()
   _ = mesh.insert_all(List.filled_by(length * rows, i => (at(i / rows * 10, i % rows * 10), 0)))
-  from_outside("road of {rows}: cross it at a slant, from afar", length - 2, usual, i => {
+  from_outside("road of {rows}: cross it at a slant, from afar", length - 2, ground, i => {
     found =
       mesh.section(at(10 * i + 3 - far / 2, -far / 2), at(10 * i + 103, 100), height => height)
     rows <= found.size <= 4
   })
 
-  from_outside("road of {rows}: pass beside it", length, usual, i => {
+  from_outside("road of {rows}: pass beside it", length, ground, i => {
     mesh.section(at(-far, -1 - i), at(far, -1), height => height).is_empty()
   })
 
-  from_outside("road of {rows}: stop short of its end", length, usual, i => {
+  from_outside("road of {rows}: stop short of its end", length, ground, i => {
     mesh.section(at(far, 0), at(10 * length + i, 0), height => height).is_empty()
   })
 }
 
-fn ring(count: Int, usual: Duration) {
+fn ring(count: Int, ground: Mesh<Int>) {
   radius = F64(max_coordinate / 2)
   rim = List.filled_by(count, i => {
     angle = tau * F64(i) / F64(count)
@@ -155,25 +142,20 @@ fn ring(count: Int, usual: Duration) {
 
   var mesh = Mesh<Int>.new()
   _ = mesh.insert_all(rim.map(position => (position, 0)))
-  from_outside("ring: graze it", count, usual, i => {
+  from_outside("ring: graze it", count, ground, i => {
     Point { x, y } = rim[i]
     not mesh.section(at(x - y, y + x), at(x + y, y - x), height => height).is_empty()
   })
 }
 
 fn main() {
-  count = if Env.args() is [arg] {
-    arg.to_int() else panic("give a number of points")
-  } else {
-    500_000
-  }
-
-  mesh = rolling_ground(count)
-  spots("ground", mesh, side, side, factor: 2)
-  contours(mesh)
-  usual = sections(mesh)
-  road(count, 1, usual)
-  road(count, 2, usual)
-  ring(count / 5, usual)
+  count = point_count(usual: 500_000)
+  ground = rolling_ground(count)
+  spots("ground", ground, side, side, factor: 2)
+  contours(ground)
+  long_sections(ground)
+  road(count, 1, ground)
+  road(count, 2, ground)
+  ring(count / 5, ground)
   embankment(count)
 }
