@@ -2,7 +2,7 @@
 
 import random
 import ./core/graph { Graph }
-import ./tests/helpers/positions { at }
+import ./tests/helpers/basics { at }
 import ./tests/layouts { Layout }
 import ./tests/model { expect_edits_agree }
 import ./tests/rules { expect_sound }

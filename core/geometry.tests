@@ -1,4 +1,4 @@
-import ../tests/helpers/positions { at }
+import ../tests/helpers/basics { at }
 
 const far = max_coordinate
 

@@ -1,7 +1,7 @@
 import random
 import ./geometry { Coordinate, max_coordinate }
 import ./triangulation { Pin, Triangulation }
-import ../tests/helpers/positions { at }
+import ../tests/helpers/basics { at }
 
 test "bearings rise counterclockwise, even between the closest directions" {
   far = max_coordinate

@@ -1,6 +1,6 @@
 import random
 import ./triangulation { Triangulation }
-import ../tests/helpers/positions { at }
+import ../tests/helpers/basics { at }
 
 // Shapes whose hulls have many edges.
 type Shape = row | column | slope | strip | frame | lens

@@ -1,7 +1,7 @@
 import random
 import sim
 import tasks
-import ../tests/helpers/positions { at, at_rounded }
+import ../tests/helpers/basics { at, at_rounded }
 
 // Each position's vertex is its index.
 fn triangulate(positions: [Point]) -> Triangulation {

@@ -1,4 +1,4 @@
-import ../tests/helpers/positions { at }
+import ../tests/helpers/basics { at }
 
 // A square with corners 0 to 3, counterclockwise, and the diagonal between 1 and 3.
 fn square() -> Graph {

@@ -1,14 +1,10 @@
-// Times spots, sections and contours on large meshes, and checks what can be counted. Each time is
-// compared with another, so that a slow machine doesn't matter. Its argument is the number of
-// points.
+// Times spots, sections and contours. Its argument is the number of points.
 
-import delaunay { Corner, Height, Mesh, Point, Share, max_coordinate }
-import math { tau }
+import delaunay { Corner, Edge, Height, Mesh, Point, max_coordinate }
 import random
-import ../tests/helpers/positions { at, at_rounded, rounded }
+import ../tests/helpers/basics { at, rounded, weighted_mean }
+import ./helpers/meshes { circle, flat_mesh, pin_in_turn }
 import ./helpers/timing { check, compare, limit_per_point, point_count, timed }
-
-fn mean(shares: [Share<Int>]) -> F64 { shares.sum(share => share.weight * F64(share.value)) }
 
 const queries = 20_000
 
@@ -25,7 +21,7 @@ fn rolling_ground(count: Int) -> Mesh<Int> {
   positions = [at(0, 0), at(side, 0), at(side, side), at(0, side)]
     + List.filled_by(count - 4, _ => at(rng.below(side), rng.below(side)))
   ids = mesh.insert_all(positions.map(position => (position, rolling_height(position))))
-  mesh.pin(ids[0], ids[2]) catch e { panic("{e}") }
+  pin_in_turn(edit mesh, [ids[0], ids[2]])
   mesh
 }
 
@@ -35,22 +31,17 @@ fn spots(what: Str, mesh: Mesh<Int>, width: Int, depth: Int, factor: Int) {
   goals = List.filled_by(queries, _ => at(rng.below(width), rng.below(depth)))
   compare(
     "{what}: blend {queries} spots",
-    _ => check(goals.all(goal => mesh.blend_spot(goal, mean) is not none), "they're covered"),
+    _ => check(
+      goals.all(goal => mesh.blend_spot(goal, weighted_mean) is not none),
+      "they're covered",
+    ),
     "to interpolate",
-    _ => check(goals.all(goal => mesh.interpolate(goal, mean) is not none), "they're covered"),
+    _ => check(
+      goals.all(goal => mesh.interpolate(goal, weighted_mean) is not none),
+      "they're covered",
+    ),
     factor: factor,
   )
-}
-
-// One pin runs between two straight rows, so every triangle is in a fan from one of its ends. A
-// spot takes about as long as an interpolation, where a plain walk would take 100 times as long.
-fn embankment(count: Int) {
-  length = (count / 2 - 1) * 1000
-  var mesh = Mesh<Int>.new()
-  _ = mesh.insert_all(List.filled_by(count, i => (at(i / 2 * 1000, i % 2 * 10_000), 0)))
-  (west, east) = (mesh.insert(at(-1000, 5000), 3000), mesh.insert(at(length + 1000, 5000), 3000))
-  mesh.pin(west, east) catch e { panic("{e}") }
-  spots("embankment", mesh, length, 10_000, factor: 3)
 }
 
 fn is_on_fence(corner: Corner) -> Bool {
@@ -114,10 +105,9 @@ fn from_outside(what: Str, count: Int, ground: Mesh<Int>, section: fn(Int) -> Bo
 }
 
 // All of a road's points are on its hull. With one row, it's a chain.
-fn road(count: Int, rows: Int, ground: Mesh<Int>) {
+fn narrow_road(count: Int, rows: Int, ground: Mesh<Int>) {
   (far, length) = (max_coordinate, count / rows)
-  var mesh = Mesh<Int>.new()
-  _ = mesh.insert_all(List.filled_by(length * rows, i => (at(i / rows * 10, i % rows * 10), 0)))
+  mesh = flat_mesh(List.filled_by(length * rows, i => at(i / rows * 10, i % rows * 10)))
   from_outside("road of {rows}: cross it at a slant, from afar", length - 2, ground, i => {
     found =
       mesh.section(at(10 * i + 3 - far / 2, -far / 2), at(10 * i + 103, 100), height => height)
@@ -134,18 +124,79 @@ fn road(count: Int, rows: Int, ground: Mesh<Int>) {
 }
 
 fn ring(count: Int, ground: Mesh<Int>) {
-  radius = F64(max_coordinate / 2)
-  rim = List.filled_by(count, i => {
-    angle = tau * F64(i) / F64(count)
-    at_rounded(radius * angle.cos(), radius * angle.sin())
-  })
-
-  var mesh = Mesh<Int>.new()
-  _ = mesh.insert_all(rim.map(position => (position, 0)))
+  rim = circle(count, radius: max_coordinate / 2)
+  mesh = flat_mesh(rim)
   from_outside("ring: graze it", count, ground, i => {
     Point { x, y } = rim[i]
     not mesh.section(at(x - y, y + x), at(x + y, y - x), height => height).is_empty()
   })
+}
+
+// The pin of an embankment whose rows run from x = 0 to x = `length`.
+fn crest(length: Int) -> Edge {
+  Edge { from: at(-1000, 5000), to: at(length + 1000, 5000), is_pinned: true }
+}
+
+// One pin runs between two rows, so every triangle is in a fan from one of its ends. The rows'
+// points are 1,000 apart, and have up to `noise` added to each y.
+fn embankment(length: Int, noise: Int) -> Mesh<Int> {
+  var rng = random.new(1)
+  var mesh = flat_mesh(List.filled_by(2 * (length / 1000 + 1), i => {
+    at(i / 2 * 1000, i % 2 * 10_000 + rng.below(noise + 1))
+  }))
+
+  ends = mesh.insert_all([(crest(length).from, 3000), (crest(length).to, 3000)])
+  pin_in_turn(edit mesh, ends)
+  mesh
+}
+
+fn check_spot(mesh: Mesh<Int>, goal: Point, edge: Edge, height: F64) {
+  check(mesh.spot(goal)?.on == :edge(edge), "{goal} is on {edge}")
+  blend = mesh.blend_spot(goal, weighted_mean)
+  check(blend is some(found) and (found - height).abs() < 1e-9, "{goal} is at height {height}")
+}
+
+fn take_spots(mesh: Mesh<Int>, goals: [Point]) {
+  check(goals.all(goal => mesh.spot(goal) is not none), "they're inside the hull")
+}
+
+// Each is 1 mm long.
+fn take_sections(mesh: Mesh<Int>, starts: [Point]) {
+  for from in starts {
+    stations = mesh.section(from, at(from.x + 1, from.y), height => height)
+    check(stations.size >= 2, "it's inside the hull")
+  }
+}
+
+fn crest_ends(mesh: Mesh<Int>, length: Int) {
+  (west, east) = (crest(length).from, crest(length).to)
+  check_spot(mesh, at(0, 5000), crest(length), 3000.0)
+  check_spot(mesh, at(0, 4000), Edge { from: west, to: at(4000, 0) }, 2400.0)
+  check_spot(mesh, at(length, 4000), Edge { from: at(length - 4000, 0), to: east }, 2400.0)
+  stations = mesh.section(at(0, 5000), at(1, 5000), height => height)
+  check(stations.map(station => station.is_pinned) == [true, true], "both stations are pinned")
+  check(stations.all(station => (station.height - 3000.0).abs() < 1e-9), "both are on the crest")
+
+  for (end, least_x) in [("west", 0), ("east", length - 20 * 99)] {
+    square = List.filled_by(10_000, i => at(least_x + i % 100 * 20, 4000 + i / 100 * 20))
+    timed("crest: a square of spots at its {end} end", 1s, () => take_spots(mesh, square))
+    timed("crest: as many short sections", 1s, () => take_sections(mesh, square))
+  }
+}
+
+fn despite_noise(what: Str, rough: Mesh<Int>, straight: Mesh<Int>, work: readonly fn(Mesh<Int>)) {
+  compare(what, _ => work(rough), "with no noise", _ => work(straight), factor: 2, rounds: 5)
+}
+
+fn rough_rows(straight: Mesh<Int>, length: Int) {
+  rough = embankment(length, noise: 1)
+  check_spot(rough, at(0, 5000), crest(length), 3000.0)
+  check_spot(rough, at((length + 1000) * 2 / 5, 5000), crest(length), 3000.0)
+
+  var rng = random.new(2)
+  goals = List.filled_by(20_000, _ => at(rng.below(length), rng.between(1, 10_000)))
+  despite_noise("rough rows: spots between them", rough, straight, mesh => take_spots(mesh, goals))
+  despite_noise("rough rows: short sections", rough, straight, mesh => take_sections(mesh, goals))
 }
 
 fn main() {
@@ -154,8 +205,14 @@ fn main() {
   spots("ground", ground, side, side, factor: 2)
   contours(ground)
   long_sections(ground)
-  road(count, 1, ground)
-  road(count, 2, ground)
+  narrow_road(count, 1, ground)
+  narrow_road(count, 2, ground)
   ring(count / 5, ground)
-  embankment(count)
+
+  // Here a plain walk to a spot would take 100 times as long as an interpolation.
+  length = (count / 2 - 1) * 1000
+  straight = embankment(length, noise: 0)
+  spots("embankment", straight, length, 10_000, factor: 3)
+  crest_ends(straight, length)
+  rough_rows(straight, length)
 }

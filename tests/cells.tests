@@ -1,7 +1,7 @@
 import delaunay { Corner, Mesh, Point, Side }
 import random
 import ./areas { area, rectangle, site_share }
-import ./helpers/positions { at }
+import ./helpers/basics { at }
 import ./layouts { Layout, add_pins, mesh_of }
 import ./neighbours { expect_cells, expect_nearest }
 import ./rules { distinct_sorted }

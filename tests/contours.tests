@@ -4,7 +4,7 @@ import ./fractions { Fraction, is_close }
 import ./grounds {
   chain, exact_height, ground, pick_height, random_ground, ridge, square, unpinned_ridge,
 }
-import ./helpers/positions { at }
+import ./helpers/basics { at }
 import ./layouts { Layout }
 
 // An edge that a level crosses.

@@ -1,6 +1,6 @@
 import delaunay { Edge, Mesh, Pin, Point, PointId }
 import ./grounds { ground }
-import ./helpers/positions { at }
+import ./helpers/basics { at }
 import ./layouts { mesh_of }
 import ./pins { held }
 

@@ -3,7 +3,7 @@
 import delaunay { Mesh, Point, max_coordinate }
 import random { Rng }
 import ./fractions { Fraction }
-import ./helpers/positions { at }
+import ./helpers/basics { at }
 import ./layouts { Layout, add_pins }
 
 // Each point is given as x, y and its height.

@@ -1,7 +1,7 @@
 import delaunay { Edge, Mesh, Point, Share }
 import random
 import ./areas { area, rectangle, site_share }
-import ./helpers/positions { at }
+import ./helpers/basics { at }
 import ./layouts { Layout, add_pins, mesh_of }
 import ./rules { distinct_sorted, is_in_hull }
 import ./shares { expect_weights }

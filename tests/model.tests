@@ -4,7 +4,7 @@
 import delaunay { Height, Mesh, Point, PointId, Refusal }
 import random { Rng }
 import ./contours { expect_contours }
-import ./helpers/positions { at }
+import ./helpers/basics { at }
 import ./layouts { Layout }
 import ./neighbours { expect_cells, expect_nearest }
 import ./rules { cross, expect_sound }

@@ -1,5 +1,5 @@
 import delaunay { Edge, Mesh, Pin, Point, Refusal }
-import ./helpers/positions { at }
+import ./helpers/basics { at }
 import ./layouts { mesh_of }
 import ./rules { expect_sound }
 

@@ -1,6 +1,6 @@
 import delaunay { Edge, Mesh, Triangle }
 import random
-import ./helpers/positions { at, at_rounded }
+import ./helpers/basics { at, at_rounded }
 import ./layouts { Layout, add_pins, mesh_of }
 import ./rules { expect_sound }
 

@@ -1,5 +1,5 @@
 // Counts the work of jobs on long rows, which are drawn at any angle, mirrored or not, and straight
-// or rough. test/rows.stet times the same jobs at their full size.
+// or rough. The scripts in test/ time the same jobs at their full size.
 
 import delaunay { Mesh, Point, PointId }
 import math { tau }
@@ -7,7 +7,7 @@ import random { Rng }
 import ../core/geometry { squared_distance, twice_area }
 import ../core/graph { Graph }
 import ./grounds { positions_of }
-import ./helpers/positions { at_rounded }
+import ./helpers/basics { at_rounded, load }
 import ./neighbours { expect_nearest }
 import ./rules { expect_sound }
 import ./spots { expect_spot }
@@ -34,10 +34,6 @@ fn Survey.place(self, along: Int, across: Int) -> Point {
 // A row of points that are 1,000 apart.
 fn Survey.row(self, length: Int, across: Int, edit rng: Rng) -> List<Point> {
   List.filled_by(length, i => @place(1000 * i, across + rng.below(@noise + 1)))
-}
-
-fn load(edit mesh: Mesh<Int>, positions: [Point]) -> List<PointId> {
-  mesh.insert_all(positions.map(position => (position, 0)))
 }
 
 // A dissolve may have to replace an edge to each point beside the pins, but no more than that.

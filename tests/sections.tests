@@ -4,7 +4,7 @@ import ./fractions { Fraction, is_close }
 import ./grounds {
   chain, embankment, exact_height, ground, positions_of, random_ground, ridge, square,
 }
-import ./helpers/positions { at }
+import ./helpers/basics { at }
 import ./layouts { Layout }
 import ./rules { cross, distinct_sorted, turn }
 import ./spots { dot, plain_spot }

@@ -3,7 +3,7 @@ import random
 import ./grounds {
   chain, embankment, ground, positions_of, random_ground, ridge, square, unpinned_ridge,
 }
-import ./helpers/positions { at }
+import ./helpers/basics { at }
 import ./layouts { Layout }
 import ./rules { is_in_hull, turn }
 
