@@ -3,9 +3,9 @@
 import random
 import ./core/graph { Graph }
 import ./tests/helpers/basics { at }
-import ./tests/layouts { Layout }
-import ./tests/model { expect_edits_agree }
-import ./tests/rules { expect_sound }
+import ./tests/helpers/layouts { Layout }
+import ./tests/judges/model { expect_edits_agree }
+import ./tests/judges/triangles { expect_sound }
 
 // A mesh that's rebuilt whenever a removal or an unpinning needs any flip at all, and that plans
 // the sides of every pin that does.

@@ -1,10 +1,10 @@
-import delaunay { Corner, Mesh, Point, Side }
+import delaunay { Corner, Point, Side }
 import random
-import ./areas { area, rectangle, site_share }
 import ./helpers/basics { at }
-import ./layouts { Layout, add_pins, mesh_of }
-import ./neighbours { expect_cells, expect_nearest }
-import ./rules { distinct_sorted }
+import ./helpers/layouts { Layout, add_pins, mesh_of }
+import ./judges/areas { area, rectangle, site_share }
+import ./judges/neighbours { expect_cells, expect_nearest }
+import ./judges/plane { distinct_sorted }
 
 test "the middle of a grid has a square cell, with no sides for its diagonal neighbours" {
   mesh = mesh_of(List.filled_by(9, i => at(i % 3, i / 3)))

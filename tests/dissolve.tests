@@ -1,7 +1,7 @@
 import delaunay { Edge, Mesh, Pin, Point, PointId }
-import ./grounds { ground }
 import ./helpers/basics { at }
-import ./layouts { mesh_of }
+import ./helpers/grounds { ground }
+import ./helpers/layouts { mesh_of }
 import ./pins { held }
 
 // The ids of the crest's points.

@@ -1,10 +1,10 @@
 import delaunay { Edge, Mesh, Point, Share }
 import random
-import ./areas { area, rectangle, site_share }
 import ./helpers/basics { at }
-import ./layouts { Layout, add_pins, mesh_of }
-import ./rules { distinct_sorted, is_in_hull }
-import ./shares { expect_weights }
+import ./helpers/layouts { Layout, add_pins, mesh_of }
+import ./judges/areas { area, rectangle, site_share }
+import ./judges/plane { distinct_sorted, is_in_hull }
+import ./judges/weights { expect_weights }
 
 // Each point's value is its index.
 fn weights_by_index(mesh: Mesh<Int>, position: Point) -> List<(Int, F64)>? {

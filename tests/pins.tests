@@ -1,7 +1,7 @@
-import delaunay { Edge, Mesh, Pin, Point, Refusal }
+import delaunay { Mesh, Pin, Point, Refusal }
 import ./helpers/basics { at }
-import ./layouts { mesh_of }
-import ./rules { expect_sound }
+import ./helpers/layouts { mesh_of }
+import ./judges/triangles { expect_sound }
 
 // West, east, south and north. Left alone, the mesh joins south to north.
 const kite: List<Point> = [at(-8, 0), at(8, 0), at(0, -1), at(0, 1)]

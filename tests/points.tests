@@ -1,8 +1,8 @@
 import delaunay { Edge, Mesh, Triangle }
 import random
 import ./helpers/basics { at, at_rounded }
-import ./layouts { Layout, add_pins, mesh_of }
-import ./rules { expect_sound }
+import ./helpers/layouts { Layout, add_pins, mesh_of }
+import ./judges/triangles { expect_sound }
 
 test "collinear points form a chain, until one leaves the line" {
   var mesh = Mesh<Int>.new()

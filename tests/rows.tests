@@ -6,11 +6,11 @@ import math { tau }
 import random { Rng }
 import ../core/geometry { squared_distance, twice_area }
 import ../core/graph { Graph }
-import ./grounds { positions_of }
 import ./helpers/basics { at_rounded, load }
-import ./neighbours { expect_nearest }
-import ./rules { expect_sound }
-import ./spots { expect_spot }
+import ./helpers/grounds { positions_of }
+import ./judges/neighbours { expect_nearest }
+import ./judges/spots { expect_spot }
+import ./judges/triangles { expect_sound }
 
 // Counting calls is slow, so each test draws just this many layouts.
 const surveys = 24

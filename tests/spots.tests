@@ -1,57 +1,9 @@
-import delaunay { Edge, Feature, Mesh, Point, Share, Triangle, max_coordinate }
+import delaunay { Edge, Mesh, Point, Share, Triangle, max_coordinate }
 import random
-import ./grounds {
-  chain, embankment, ground, positions_of, random_ground, ridge, square, unpinned_ridge,
-}
 import ./helpers/basics { at }
-import ./layouts { Layout }
-import ./rules { is_in_hull, turn }
-
-// Searches the lists for what a position is on. Each corner's number is in proportion to its
-// weight.
-pub fn plain_spot(mesh: Mesh<Int>, goal: Point) -> (Feature, List<(Point, i128)>)? {
-  if positions_of(mesh).has(goal) { return (:vertex(goal), [(goal, 1)]) }
-  for edge in mesh.edges() {
-    (a, b) = (edge.from, edge.to)
-    if turn(a, b, goal) == 0 and a < goal < b {
-      return (:edge(edge), [(a, dot(b, a, goal)), (b, dot(a, b, goal))])
-    }
-  }
-
-  for triangle in mesh.triangles() {
-    (a, b, c) = (triangle.a, triangle.b, triangle.c)
-    parts: List<(Point, i128)> = [
-      (a, turn(goal, b, c)),
-      (b, turn(a, goal, c)),
-      (c, turn(a, b, goal)),
-    ]
-    if parts.all(part => part.1 > 0) { return (:triangle(triangle), parts) }
-  }
-
-  none
-}
-
-pub fn dot(origin: Point, a: Point, b: Point) -> i128 {
-  i128(a.x - origin.x) * (b.x - origin.x) + i128(a.y - origin.y) * (b.y - origin.y)
-}
-
-pub fn expect_spot(mesh: Mesh<Int>, goal: Point) {
-  expect (mesh.spot(goal) is not none) == is_in_hull(positions_of(mesh), goal)
-  spot = mesh.spot(goal) else return
-  (feature, parts) = plain_spot(mesh, goal) else panic("the mesh covers its hull")
-  expect spot.on == feature
-
-  total = F64(parts.sum(part => part.1))
-  wanted = parts.flat_map(((corner, amount)) => {
-    ids = mesh.points_at(corner)
-    ids.map(id => (id, F64(amount) / (total * F64(ids.size))))
-  })
-
-  expect spot.weights.map(part => part.id) == wanted.map(part => part.0)
-  for i, (_, weight) in wanted {
-    expect (spot.weights[i].weight - weight).abs() <= 1e-15 * weight
-  }
-}
+import ./helpers/grounds { chain, embankment, ground, random_ground, ridge, square, unpinned_ridge }
+import ./helpers/layouts { Layout }
+import ./judges/spots { expect_spot }
 
 fn weights(mesh: Mesh<Int>, goal: Point) -> List<(Int, F64)>? {
   (try mesh.spot(goal)).weights.map(part => (Int(part.id), part.weight))

@@ -2,7 +2,7 @@
 
 import big { Integer }
 import delaunay { Mesh, Point }
-import ./rules { distinct_sorted, hull_edges, is_in_hull, turn }
+import ./plane { distinct_sorted, hull_edges, is_in_hull, turn }
 
 // The positions are in the order of the mesh's ids.
 pub fn expect_weights(mesh: Mesh<Int>, positions: [Point], goal: Point) {

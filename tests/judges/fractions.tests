@@ -1,6 +1,7 @@
 // Exact arithmetic for the plain versions of sections and contours.
 
 import big { Integer }
+import delaunay { Mesh, Point }
 
 // The denominator is positive.
 pub type Fraction { over: Integer, under: Integer }
@@ -39,3 +40,9 @@ pub fn Fraction.rounded(self) -> F64 { @over.divide_to_float(@under) else panic(
 
 // Whether two numbers differ by no more than a few rounding errors.
 pub fn is_close(found: F64, wanted: F64) -> Bool { (found - wanted).abs() <= 1e-15 * wanted.abs() }
+
+// The mean of the heights of a vertex's points.
+pub fn exact_height(mesh: Mesh<Int>, vertex: Point) -> Fraction {
+  ids = mesh.points_at(vertex)
+  Fraction(ids.sum(id => mesh.value(id) else panic("it was listed")), ids.size)
+}

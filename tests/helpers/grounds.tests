@@ -2,8 +2,7 @@
 
 import delaunay { Mesh, Point, max_coordinate }
 import random { Rng }
-import ./fractions { Fraction }
-import ./helpers/basics { at }
+import ./basics { at }
 import ./layouts { Layout, add_pins }
 
 // Each point is given as x, y and its height.
@@ -55,11 +54,6 @@ pub fn random_ground(layout: Layout, edit rng: Rng) -> Mesh<Int> {
 
 pub fn positions_of(mesh: Mesh<Int>) -> List<Point> {
   mesh.ids().filter_map(id => mesh.position(id))
-}
-
-pub fn exact_height(mesh: Mesh<Int>, vertex: Point) -> Fraction {
-  ids = mesh.points_at(vertex)
-  Fraction(ids.sum(id => mesh.value(id) else panic("it was listed")), ids.size)
 }
 
 // A crest that's pinned from (0, 0) to (30_000, 0), between two long rows of points. Each row is

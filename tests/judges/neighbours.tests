@@ -3,7 +3,7 @@
 
 import big { Integer }
 import delaunay { Corner, Mesh, Point, Side }
-import ./rules { distinct_sorted, turn }
+import ./plane { distinct_sorted, dot, turn }
 
 pub fn expect_nearest(mesh: Mesh<Int>, positions: [Point], goal: Point) {
   best = positions.find_min_by(position => (gap(position, goal), position))
@@ -24,8 +24,8 @@ pub fn expect_cells(mesh: Mesh<Int>, positions: [Point]) {
     expect sides.map(side => side.neighbour).sorted() == wanted.map(side => side.neighbour)
     for k, side in sides {
       expect wanted.first_where(other => other.neighbour == side.neighbour) is some(plain)
-        and is_close(side.start, plain.start)
-        and is_close(side.end, plain.end)
+        and is_same_corner(side.start, plain.start)
+        and is_same_corner(side.end, plain.end)
       expect side.end == sides[(k + 1) % sides.size].start
 
       // The cell on the other side has exactly the same corners.
@@ -37,27 +37,26 @@ pub fn expect_cells(mesh: Mesh<Int>, positions: [Point]) {
 
 // How far along the bisector of a and b its point that's as far from c is, in units of the distance
 // from a to b, leftward from their midpoint. That's half the cotangent of the angle at c.
-type Fraction { over: i128, under: i128 }
+type Reach { over: i128, under: i128 }
 
-fn reach(a: Point, b: Point, c: Point) -> Fraction {
-  dot = i128(a.x - c.x) * (b.x - c.x) + i128(a.y - c.y) * (b.y - c.y)
-  Fraction { over: dot * turn(a, b, c).sign(), under: 2 * turn(a, b, c).abs() }
+fn reach(a: Point, b: Point, c: Point) -> Reach {
+  Reach { over: dot(c, a, b) * turn(a, b, c).sign(), under: 2 * turn(a, b, c).abs() }
 }
 
-fn Fraction.is_below(self, other: Fraction) -> Bool { @over * other.under < other.over * @under }
+fn Reach.is_below(self, other: Reach) -> Bool { @over * other.under < other.over * @under }
 
-fn Fraction.corner(self, a: Point, b: Point) -> Corner {
+fn Reach.corner(self, a: Point, b: Point) -> Corner {
   Corner { x: @offset(a.x + b.x, a.y - b.y), y: @offset(a.y + b.y, b.x - a.x) }
 }
 
-fn Fraction.offset(self, twice_middle: Int, step: Int) -> F64 {
+fn Reach.offset(self, twice_middle: Int, step: Int) -> F64 {
   numerator = Integer.from_i128(twice_middle * @under + 2 * step * @over)
   numerator.divide_to_float(Integer.from_i128(2 * @under)) else panic("it fits a float")
 }
 
 // What's left of the bisector of a and b once every other site has had its share.
 fn plain_side(sites: [Point], a: Point, b: Point) -> Side? {
-  var low: Fraction? = none, high: Fraction? = none
+  var low: Reach? = none, high: Reach? = none
   for c in sites {
     if turn(a, b, c) == 0 {
       if c != a and c != b and (a < c) == (c < b) { return none }
@@ -72,7 +71,7 @@ fn plain_side(sites: [Point], a: Point, b: Point) -> Side? {
   Side { neighbour: b, start: low.map(f => f.corner(a, b)), end: high.map(f => f.corner(a, b)) }
 }
 
-fn is_close(found: Corner?, wanted: Corner?) -> Bool {
+fn is_same_corner(found: Corner?, wanted: Corner?) -> Bool {
   a = found else return wanted is none
   b = wanted else return false
   [(a.x, b.x), (a.y, b.y)].all(((p, q)) => (p - q).abs() <= 4e-16 * max(q.abs(), 1.0))

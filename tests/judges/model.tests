@@ -1,21 +1,21 @@
-// Makes random edits to both a mesh and plain lists of its points and pins, and compares them after
-// each one.
+// Judges edits, by making each to both a mesh and plain lists of its points and pins, and comparing
+// them.
 
 import delaunay { Height, Mesh, Point, PointId, Refusal }
 import random { Rng }
+import ../helpers/layouts { Layout }
 import ./contours { expect_contours }
-import ./helpers/basics { at }
-import ./layouts { Layout }
 import ./neighbours { expect_cells, expect_nearest }
-import ./rules { cross, expect_sound }
+import ./plane { cross }
 import ./sections { expect_section }
-import ./shares { expect_weights }
 import ./spots { expect_spot }
+import ./triangles { expect_sound }
+import ./weights { expect_weights }
 
-data Mark { id: PointId, position: Point, value: Int }
+pub data Mark { id: PointId, position: Point, value: Int }
 
 // Each pin has the older id first.
-type Model { marks: List<Mark> = [], pins: List<(PointId, PointId)> = [] }
+pub data Model { marks: List<Mark> = [], pins: List<(PointId, PointId)> = [] }
 
 fn Model.position(self, id: PointId) -> Point {
   (@marks.first_where(mark => mark.id == id) else panic("a pin's points exist")).position
@@ -23,7 +23,7 @@ fn Model.position(self, id: PointId) -> Point {
 
 fn Model.has_pin(self, a: PointId, b: PointId) -> Bool { @pins.has((min(a, b), max(a, b))) }
 
-fn Model.partners(self, id: PointId) -> List<PointId> {
+pub fn Model.partners(self, id: PointId) -> List<PointId> {
   @marks.map(mark => mark.id).filter(other => @has_pin(id, other))
 }
 
@@ -39,9 +39,10 @@ fn Model.crossed(self) -> List<(PointId, PointId)> {
   )
 }
 
-type Pair { mesh: Mesh<Int>, model: Model = Model {} }
+// A mesh, and the model that it has to agree with.
+pub data Pair { mesh: Mesh<Int>, model: Model = Model {} }
 
-fn Pair.insert(edit self, position: Point, value: Int) {
+pub fn Pair.insert(edit self, position: Point, value: Int) {
   id = @mesh.insert(position, value)
   @model.marks.push(Mark { id, position, value })
 }
@@ -57,7 +58,7 @@ fn Pair.remove(edit self, index: Int) {
   expect @mesh.remove(mark.id) == mark.value
 }
 
-fn Pair.dissolve(edit self, index: Int) {
+pub fn Pair.dissolve(edit self, index: Int) {
   mark = @model.marks[index]
   partners = @model.partners(mark.id)
   if partners.size >= 3 {
@@ -81,7 +82,7 @@ fn Pair.move(edit self, index: Int, to: Point) {
   @attempt(wanted, (edit mesh) => mesh.move(wanted.marks[index].id, to))
 }
 
-fn Pair.pin(edit self, a: PointId, b: PointId) {
+pub fn Pair.pin(edit self, a: PointId, b: PointId) {
   if a == b {
     expect @mesh.pin(a, b) fails :pinned_to_itself(_)
     return
@@ -110,7 +111,7 @@ fn Pair.attempt(edit self, wanted: Model, change: fn(edit Mesh<Int>) fails Refus
 }
 
 // The number of points hovers around `size`.
-fn Pair.edit_at_random(edit self, layout: Layout, size: Int, edit rng: Rng) {
+pub fn Pair.edit_at_random(edit self, layout: Layout, size: Int, edit rng: Rng) {
   count = @model.marks.size
   if count == 0 { return @insert(layout.pick(edit rng), 0) }
   index = rng.below(count)
@@ -125,7 +126,7 @@ fn Pair.edit_at_random(edit self, layout: Layout, size: Int, edit rng: Rng) {
   }
 }
 
-fn Pair.expect_agreement(self) {
+pub fn Pair.expect_agreement(self) {
   marks = @model.marks
   expect @mesh.ids() == marks.map(mark => mark.id) and @mesh.size() == marks.size
   for mark in marks {
@@ -143,7 +144,7 @@ fn Pair.expect_agreement(self) {
 
 // These are read from the triangulation that has no pins, which `expect_sound` can't see once
 // there has been one.
-fn Pair.expect_neighbours(self, goal: Point) {
+pub fn Pair.expect_neighbours(self, goal: Point) {
   positions = @model.marks.map(mark => mark.position)
   expect_cells(@mesh, positions)
   expect_nearest(@mesh, positions, goal)
@@ -151,7 +152,7 @@ fn Pair.expect_neighbours(self, goal: Point) {
 }
 
 // These are judged by the listed triangles and edges, which `expect_agreement` has checked.
-fn Pair.expect_surface(self, layout: Layout, edit rng: Rng) {
+pub fn Pair.expect_surface(self, layout: Layout, edit rng: Rng) {
   expect_spot(@mesh, layout.pick(edit rng))
   expect_section(@mesh, layout.pick(edit rng), layout.pick(edit rng))
   expect_contours(@mesh, [rng.below(1000)])
@@ -194,39 +195,8 @@ pub fn expect_edits_agree(take empty: Mesh<Int>, layout: Layout, seed: u32) {
   }
 }
 
-test "any edits keep the rules, and their order leaves no trace" (layout: Layout, seed: u32) {
-  expect_edits_agree(Mesh.new(), layout, seed)
-}
-
-test "long pins through a crowd keep the rules" (layout: Layout, seed: u32) {
-  var rng = random.new(seed), pair = Pair { mesh: Mesh.new() }
-  for position in layout.picks(150, edit rng) { pair.insert(position, 0) }
-  for _ in 0..12 {
-    pair.edit_at_random(layout, 150, edit rng)
-    pair.expect_agreement()
-  }
-}
-
-// Random edits seldom pick a point that has just two pins, and here most do.
-test "tangled lines keep the rules as their points are dissolved" (layout: Layout, seed: u32) {
-  var rng = random.new(seed), pair = Pair { mesh: Mesh.new() }
-  for i, position in layout.picks(25, edit rng) { pair.insert(position, i) }
-  ids = pair.mesh.ids()
-  for _ in 0..100 {
-    (a, b) = (ids[rng.below(ids.size)], ids[rng.below(ids.size)])
-    if [a, b].all(id => pair.model.partners(id).size < 2) { pair.pin(a, b) }
-  }
-
-  for _ in ids {
-    pair.dissolve(rng.below(pair.model.marks.size))
-    pair.expect_agreement()
-    pair.expect_neighbours(layout.pick(edit rng))
-    pair.expect_surface(layout, edit rng)
-  }
-}
-
 // Each of these is made on a copy of the pair, and so starts from the same mesh.
-fn Pair.try_every_edit(self, places: [Point]) {
+pub fn Pair.try_every_edit(self, places: [Point]) {
   for place in places { @try_edit((edit pair) => pair.insert(place, 0)) }
   for index in 0..@model.pins.size { @try_edit((edit pair) => pair.unpin(index)) }
   for index, mark in @model.marks {
@@ -237,46 +207,10 @@ fn Pair.try_every_edit(self, places: [Point]) {
   }
 }
 
-fn Pair.try_edit(self, change: fn(edit Pair)) {
+pub fn Pair.try_edit(self, change: fn(edit Pair)) {
   var pair = copy self
   change(edit pair)
   pair.expect_agreement()
   var rng = random.new(1)
   expect pair.model.build(edit rng).edges() == pair.mesh.edges()
-}
-
-test "every edit of every small mesh keeps the rules" {
-  places = List.filled_by(9, i => at(i % 3, i / 3))
-  chosen = each(0..1 << places.size)
-  var pair = Pair { mesh: Mesh.new() }
-  for i, place in places {
-    if (chosen >> i) & 1 == 1 { pair.insert(place, i) }
-  }
-
-  pair.try_every_edit(places)
-  for i, from in pair.model.marks {
-    for to in pair.model.marks[..i] {
-      var pinned = copy pair
-      pinned.pin(from.id, to.id)
-      pinned.try_every_edit(places)
-    }
-  }
-}
-
-// The line's points are repeats of the grid's, and may be repeats of each other.
-test "every line of three points on a small grid dissolves by the rules, beside any other pin" {
-  places = List.filled_by(9, i => at(i % 3, i / 3))
-  var pair = Pair { mesh: Mesh.new() }
-  line: List<Point> = [places[each(0..9)], places[each(0..9)], places[each(0..9)]]
-  for i, place in line + places { pair.insert(place, i) }
-  ids = pair.mesh.ids()
-  pair.pin(ids[0], ids[1])
-  pair.pin(ids[1], ids[2])
-  for i in line.size..ids.size {
-    for j in line.size..i {
-      var pinned = copy pair
-      pinned.pin(ids[i], ids[j])
-      pinned.try_edit((edit tried) => tried.dissolve(1))
-    }
-  }
 }

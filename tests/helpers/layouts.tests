@@ -2,7 +2,7 @@
 
 import delaunay { Mesh, Point, max_coordinate }
 import random { Rng }
-import ./helpers/basics { at }
+import ./basics { at }
 
 pub type Layout =
   | tiny_grid
