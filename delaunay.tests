@@ -1,7 +1,6 @@
 // Tests that need a mesh which users can't make. The rest are in tests/.
 
 import random
-import ./core/graph { Graph }
 import ./tests/helpers/basics { at }
 import ./tests/helpers/layouts { Layout }
 import ./tests/judges/model { expect_edits_agree }
@@ -53,36 +52,4 @@ test "a pin may pass under a tooth that hides the corners of its hole from each 
 
 test "any edits keep the rules when rebuilds take the place of flips" (layout: Layout, seed: u32) {
   expect_edits_agree(impatient_mesh(), layout, seed)
-}
-
-// A walk turns around a vertex by `Graph.next`, so this limits the edges that it looks at.
-fn pin_and_unpin_cheaply(edit mesh: Mesh<Int>, a: PointId, b: PointId) {
-  tested claim Graph.next.calls.size <= 100
-
-  mesh.pin(a, b)
-  _ = mesh.unpin(a, b)
-}
-
-test "a pin costs no more for a hub at one end, whichever end that is" {
-  // The hub is joined to the whole row.
-  var mesh = Mesh<Int>.new()
-  row = mesh.insert_all(List.filled_by(200, i => (at(i, 0), 0)))
-  hub = mesh.insert(at(each(-1, 100, 200), each(-200, 200)), 0)
-  other = row[each(0, 1, 77, 199)]
-  (a, b) = each((hub, other), (other, hub))
-  pin_and_unpin_cheaply(edit mesh, a, b)
-}
-
-fn find_spot_cheaply(mesh: Mesh<Int>, position: Point) {
-  tested claim Graph.next.calls.size <= 500
-
-  _ = mesh.spot(position)
-}
-
-test "a spot on a long crest doesn't cross every edge of the fan beside it" {
-  var mesh = Mesh<Int>.new()
-  _ = mesh.insert_all(List.filled_by(8000, i => (at(i / 2 * 10, i % 2 * 100), 0)))
-  (west, east) = (mesh.insert(at(-10, 50), 0), mesh.insert(at(40_000, 50), 0))
-  mesh.pin(west, east)
-  for x in 1003..39_000 by 2000 { find_spot_cheaply(mesh, at(x, 50)) }
 }

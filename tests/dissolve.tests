@@ -1,8 +1,8 @@
-import delaunay { Edge, Mesh, Pin, Point, PointId }
+import delaunay { Edge, Mesh, Pin, PointId }
 import ./helpers/basics { at }
 import ./helpers/grounds { ground }
 import ./helpers/layouts { mesh_of }
-import ./pins { held }
+import ./helpers/readings { height_at, held }
 
 // The ids of the crest's points.
 const west: PointId = 0
@@ -16,10 +16,6 @@ fn crest() -> Mesh<Int> {
   mesh.pin(middle, west)
   mesh.pin(middle, east)
   mesh
-}
-
-fn height_at(mesh: Mesh<Int>, position: Point) -> F64? {
-  mesh.blend_spot(position, shares => shares.sum(share => share.weight * F64(share.value)))
 }
 
 test "dissolving the middle of a line keeps it joined" {

@@ -1,14 +1,11 @@
-import delaunay { Mesh, Pin, Point, Refusal }
+import delaunay { Pin, Point, Refusal }
 import ./helpers/basics { at }
 import ./helpers/layouts { mesh_of }
+import ./helpers/readings { held }
 import ./judges/triangles { expect_sound }
 
 // West, east, south and north. Left alone, the mesh joins south to north.
 const kite: List<Point> = [at(-8, 0), at(8, 0), at(0, -1), at(0, 1)]
-
-pub fn held(mesh: Mesh<Int>) -> List<(Point, Point)> {
-  mesh.edges().filter(edge => edge.is_pinned).map(edge => (edge.from, edge.to)).sorted()
-}
 
 test "a pin overrides the Delaunay edge until it's unpinned" {
   var mesh = mesh_of(kite)

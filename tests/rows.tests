@@ -1,13 +1,13 @@
-// Counts the work of jobs on long rows, which are drawn at any angle, mirrored or not, and straight
-// or rough. The scripts in test/ time the same jobs at their full size.
+// Counts the work of jobs on long rows, most of which are drawn at any angle, mirrored or not, and
+// straight or rough. The scripts in test/ time the same jobs at their full size.
 
 import delaunay { Mesh, Point, PointId }
 import math { tau }
 import random { Rng }
 import ../core/geometry { squared_distance, twice_area }
 import ../core/graph { Graph }
-import ./helpers/basics { at_rounded, load }
-import ./helpers/grounds { positions_of }
+import ./helpers/basics { at, at_rounded, load }
+import ./helpers/readings { positions_of }
 import ./judges/neighbours { expect_nearest }
 import ./judges/spots { expect_spot }
 import ./judges/triangles { expect_sound }
@@ -118,8 +118,8 @@ fn Survey.embankment(self, edit rng: Rng) -> Mesh<Int> {
   mesh
 }
 
-// A walk turns around a vertex and goes from
-// one triangle to the next by `Graph.next` and `Graph.previous`, so this limits the edges it meets.
+// A walk turns around a vertex, and goes from one triangle to the next, by `Graph.next` and
+// `Graph.previous`. So this limits the edges that it meets.
 fn read_cheaply(mesh: Mesh<Int>, goals: [Point]) {
   tested claim Graph.next.calls.size + Graph.previous.calls.size <= 400 * goals.size
 
@@ -175,4 +175,36 @@ test "a pin along a row costs no more for the pins that it overlaps" {
   }
 
   pin_cheaply(edit mesh, row[1], row[length - 2])
+}
+
+// A walk turns around a vertex by `Graph.next`, so this limits the edges that it looks at.
+fn pin_and_unpin_cheaply(edit mesh: Mesh<Int>, a: PointId, b: PointId) {
+  tested claim Graph.next.calls.size <= 100
+
+  mesh.pin(a, b)
+  _ = mesh.unpin(a, b)
+}
+
+test "a pin costs no more for a hub at one end, whichever end that is" {
+  // The hub is joined to the whole row.
+  var mesh = Mesh<Int>.new()
+  row = load(edit mesh, List.filled_by(200, i => at(i, 0)))
+  hub = mesh.insert(at(each(-1, 100, 200), each(-200, 200)), 0)
+  other = row[each(0, 1, 77, 199)]
+  (a, b) = each((hub, other), (other, hub))
+  pin_and_unpin_cheaply(edit mesh, a, b)
+}
+
+fn find_spot_cheaply(mesh: Mesh<Int>, position: Point) {
+  tested claim Graph.next.calls.size <= 500
+
+  _ = mesh.spot(position)
+}
+
+test "a spot on a long crest doesn't cross every edge of the fan beside it" {
+  var mesh = Mesh<Int>.new()
+  _ = load(edit mesh, List.filled_by(8000, i => at(i / 2 * 10, i % 2 * 100)))
+  (west, east) = (mesh.insert(at(-10, 50), 0), mesh.insert(at(40_000, 50), 0))
+  mesh.pin(west, east)
+  for x in 1003..39_000 by 2000 { find_spot_cheaply(mesh, at(x, 50)) }
 }

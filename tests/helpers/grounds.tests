@@ -52,10 +52,6 @@ pub fn random_ground(layout: Layout, edit rng: Rng) -> Mesh<Int> {
   mesh
 }
 
-pub fn positions_of(mesh: Mesh<Int>) -> List<Point> {
-  mesh.ids().filter_map(id => mesh.position(id))
-}
-
 // A crest that's pinned from (0, 0) to (30_000, 0), between two long rows of points. Each row is
 // straight, slanted or bowed, so the crest's ends have fans of thin triangles.
 pub fn embankment(edit rng: Rng) -> Mesh<Int> {

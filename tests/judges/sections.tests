@@ -1,7 +1,7 @@
 // Judges a section by a search of the listed vertices and edges, in exact fractions.
 
 import delaunay { Mesh, Point }
-import ../helpers/grounds { positions_of }
+import ../helpers/readings { positions_of }
 import ./fractions { Fraction, exact_height, is_close }
 import ./plane { cross, distinct_sorted, dot, turn }
 import ./spots { plain_spot }

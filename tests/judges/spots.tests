@@ -1,7 +1,7 @@
 // Judges a spot by a search of the listed triangles and edges.
 
 import delaunay { Feature, Mesh, Point }
-import ../helpers/grounds { positions_of }
+import ../helpers/readings { positions_of }
 import ./plane { dot, is_in_hull, turn }
 
 // Searches the lists for what a position is on. Each corner's number is in proportion to its
