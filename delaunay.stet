@@ -1,6 +1,10 @@
-// An editable set of points in the plane, kept as a constrained Delaunay triangulation.
+// An editable set of points in the plane, kept as a constrained Delaunay triangulation. This file
+// has the types and calls that users see. Their private steps and the words of their claims are in
+// its parts.
 
 pub module
+
+part core/mesh_edits, core/mesh_readings, core/mesh_rules
 
 import ./core/borders
 import ./core/contours
@@ -350,18 +354,6 @@ pub fn Mesh.pin(edit self, a: PointId, b: PointId) fails Refusal {
   @add_pin(a, b)
 }
 
-// Pins two points that have no obstacle between them.
-fn Mesh.add_pin(edit self, a: PointId, b: PointId) {
-  proved require a != b, @entries.has(a), @entries.has(b), not @has_pin(a, b)
-  claim @has_pin(a, b) and @has_pin(b, a) and @keeps_other_pins(old self, a, b)
-  claim identical(@entries, old @entries) and identical(@plain, old @plain)
-  claim if (old self).pins_are_apart() and (old self).has_room(a, b) { @pins_are_apart() }
-
-  @partners.get_or_insert(a, []).push(b)
-  @partners.get_or_insert(b, []).push(a)
-  @lay(a, b)
-}
-
 // Returns whether the two points were pinned.
 pub fn Mesh.unpin(edit self, a: PointId, b: PointId) -> Bool {
   claim result == (old self).has_pin(a, b) and not @has_pin(a, b)
@@ -373,19 +365,6 @@ pub fn Mesh.unpin(edit self, a: PointId, b: PointId) -> Bool {
   forget(edit @partners, b, a)
   @lift(a, b)
   true
-}
-
-fn forget(edit partners: Map<PointId, List<PointId>>, id: PointId, partner: PointId) {
-  claim every a: PointId {
-    every b: PointId {
-      lists(partners, a, b) == (lists(old partners, a, b) and (a != id or b != partner))
-    }
-  }
-
-  claim if lists_once(old partners) { lists_once(partners) }
-
-  partners[id].retain(other => other != partner)
-  if partners[id].is_empty() { partners.swap_remove(id) }
 }
 
 pub fn Mesh.has_pin(self, a: PointId, b: PointId) -> Bool {
@@ -546,239 +525,4 @@ pub fn Mesh.contours<T: Owned, E>(
   height_of: fn(T) -> Height fails E,
 ) -> List<List<Contour>> fails E {
   contours.trace(@shown().graph, @sites.vertices(), levels, vertex => @height(vertex, height_of))
-}
-
-fn Mesh.height<T: Owned, E>(self, vertex: Vertex, height_of: fn(T) -> Height fails E) -> Mean
-    fails E {
-  ids = @sites.points(vertex)
-  var sum = 0
-  for id in ids { sum += height_of(@entries[id].value) }
-  Mean { sum, count: ids.size }
-}
-
-fn Mesh.split_among_repeats(self, by_vertex: [(Vertex, F64)]) -> List<Weight> {
-  var weights = List<Weight>()
-  for (vertex, weight) in by_vertex {
-    ids = @sites.points(vertex)
-    for id in ids { weights.push(Weight { id, weight: weight / F64(ids.size) }) }
-  }
-
-  weights
-}
-
-fn Mesh.blend_by<T: Owned, R: Owned, E>(
-  self,
-  weights: [Weight],
-  blend: fn([Share<T>]) -> R fails E,
-) -> R? fails E {
-  var shares = List<Share<T>>()
-  for part in weights {
-    shares.push(Share { value: @entries[part.id].value, weight: part.weight })
-  }
-
-  if shares.is_empty() { none } else { some(blend(shares)) }
-}
-
-// The triangulation that the user sees.
-fn Mesh.shown(self) -> read Triangulation {
-  if @constrained is some(constrained) { constrained } else { @plain }
-}
-
-// A pin that would be crossed by one between two points.
-fn Mesh.obstacle_between(self, a: PointId, b: PointId) -> Pin? {
-  claim if result is some(pin) { @blocks(pin, a, @place(b)) }
-  claim if result is none and @walks_find_pins() { @has_room(a, b) }
-
-  // It's quicker to walk from the end that has fewer edges.
-  if @shown().graph.is_busier(@entries[a].vertex, @entries[b].vertex) {
-    @obstacle(b, @entries[a].position, a)
-  } else {
-    @obstacle(a, @entries[b].position, b)
-  }
-}
-
-// A pin that would be crossed by one from `anchor` to the point `other`, if that were at `goal`.
-// Its own pins don't count, since they'd end there too.
-fn Mesh.obstacle(self, anchor: PointId, goal: Point, other: PointId) -> Pin? {
-  claim if result is some(pin) {
-    pin.from != other and pin.to != other and @blocks(pin, anchor, goal)
-  }
-
-  claim if result is none and @walks_find_pins() { @is_clear(anchor, goal, other) }
-
-  start = @entries[anchor].position
-  met = @shown().pins_met(@entries[anchor].vertex, goal)
-  for pin in met {
-    if pin.from == other or pin.to == other { continue }
-    (from, to) = (@entries[pin.from].position, @entries[pin.to].position)
-    if not segments_cross(start, goal, from, to) { continue }
-    if not @has_pin(pin.from, pin.to) { panic("a pin that has gone holds no edges") }
-    return pin
-  }
-
-  prove every pin in met {
-    pin.from == other or pin.to == other or not @blocks(pin, anchor, goal)
-  }
-
-  prove if @walks_find_pins() {
-    every pin: Pin {
-      if @is_listed(pin) and @blocks(pin, anchor, goal) { met.has(pin) }
-    }
-  }
-
-  prove every a: PointId {
-    every b: PointId {
-      if @walks_find_pins() and lists(@partners, a, b) and a != other and b != other {
-        not crosses(@place(anchor), goal, @place(a), @place(b))
-      }
-    }
-  } by {
-    prove @is_listed(Pin.between(a, b))
-    prove not @blocks(Pin.between(a, b), anchor, goal)
-  }
-
-  none
-}
-
-// Has a pin hold the edges between its ends.
-fn Mesh.lay(edit self, from: PointId, to: PointId) {
-  if @constrained is none { @constrained = @plain }
-  edit constrained = @constrained else panic("it has just been made")
-  constrained.pin(@entries[from].vertex, @entries[to].vertex, [Pin.between(from, to)])
-}
-
-fn Mesh.lift(edit self, from: PointId, to: PointId) {
-  edit constrained = @constrained else panic("the pin has been laid")
-  constrained.unpin(@entries[from].vertex, @entries[to].vertex, Pin.between(from, to))
-}
-
-// Puts a point at the vertex for a position, which is added if there's none.
-fn Mesh.occupy(edit self, position: Point, id: PointId) -> Vertex {
-  near = @sites.near(position)
-  if near is some(vertex) and @plain.graph.position(vertex) == position {
-    @sites.enter(vertex, id)
-    return vertex
-  }
-
-  vertex = @sites.open(position)
-  @sites.enter(vertex, id)
-  @plain.insert(vertex, position, near)
-  @samples.add(position)
-  if edit @constrained is some(constrained) { constrained.insert(vertex, position, near) }
-  vertex
-}
-
-// Takes a point from its vertex, which is removed if no others share it.
-fn Mesh.vacate(edit self, vertex: Vertex, id: PointId) {
-  @sites.leave(vertex, id)
-  if @sites.oldest_point(vertex) is not none { return }
-  position = @plain.graph.position(vertex)
-  @sites.close(position)
-  @plain.remove(vertex)
-  @samples.remove(position)
-  if edit @constrained is some(constrained) { constrained.remove(vertex) }
-}
-
-// Whether an id has been given out, and its point has gone.
-internal spec fn Mesh.has_retired(self, id: PointId) -> Bool {
-  id < @next_id and not @entries.has(id)
-}
-
-// Whether every point but one has the position and the value that it had before.
-spec fn Mesh.keeps_other_points(self, before: Mesh<T>, changed: PointId) -> Bool {
-  every id: PointId {
-    id == changed
-      or (@position(id) == before.position(id) and identical(@value(id), before.value(id)))
-  }
-}
-
-// Whether every two points but one pair are pinned just as they were before.
-spec fn Mesh.keeps_other_pins(self, before: Mesh<T>, from: PointId, to: PointId) -> Bool {
-  every a: PointId {
-    every b: PointId {
-      (a == from and b == to) or (a == to and b == from) or @has_pin(a, b) == before.has_pin(a, b)
-    }
-  }
-}
-
-// Whether every pin was there before, apart from one between `from` and `to`.
-spec fn Mesh.adds_no_other_pin(self, before: Mesh<T>, from: PointId, to: PointId) -> Bool {
-  every pin: Pin {
-    if @is_listed(pin) { pin == Pin.between(from, to) or before.is_listed(pin) }
-  }
-}
-
-// Whether a point is pinned to two different points, and to no others.
-spec fn Mesh.links(self, id: PointId, a: PointId, b: PointId) -> Bool {
-  a != b and @has_pin(id, a) and @has_pin(id, b) and not @is_junction(id)
-}
-
-spec fn Mesh.is_junction(self, id: PointId) -> Bool {
-  any a: PointId {
-    any b: PointId {
-      any c: PointId {
-        a < b < c and @has_pin(id, a) and @has_pin(id, b) and @has_pin(id, c)
-      }
-    }
-  }
-}
-
-// Whether a pin exists, and the segment from a point to a position would cross it.
-spec fn Mesh.blocks(self, pin: Pin, anchor: PointId, goal: Point) -> Bool {
-  @has_pin(pin.from, pin.to) and crosses(@place(anchor), goal, @place(pin.from), @place(pin.to))
-}
-
-// Whether that segment would cross no pins, apart from those of the point `other`.
-spec fn Mesh.is_clear(self, anchor: PointId, goal: Point, other: PointId) -> Bool {
-  every a: PointId {
-    every b: PointId {
-      if lists(@partners, a, b) and a != other and b != other {
-        not crosses(@place(anchor), goal, @place(a), @place(b))
-      }
-    }
-  }
-}
-
-// Whether a pin between two points would cross no other.
-spec fn Mesh.has_room(self, from: PointId, to: PointId) -> Bool {
-  every a: PointId {
-    every b: PointId {
-      if lists(@partners, a, b) { not crosses(@place(from), @place(to), @place(a), @place(b)) }
-    }
-  }
-}
-
-// Whether no two pins cross. Those that share a point can't.
-spec fn Mesh.pins_are_apart(self) -> Bool {
-  every a: PointId {
-    every b: PointId {
-      if lists(@partners, a, b) { @is_clear(a, @place(b), b) }
-    }
-  }
-}
-
-// Whether a walk from any point to any position meets all the pins that lie across its way.
-spec fn Mesh.walks_find_pins(self) -> Bool {
-  every anchor, entry in @entries {
-    every goal: Point {
-      if @shown().pins_met(entry.vertex, goal) returns met {
-        every pin: Pin {
-          if @is_listed(pin) and @blocks(pin, anchor, goal) { met.has(pin) }
-        }
-      }
-    }
-  }
-}
-
-// The position of a point that's known to be in the mesh.
-spec fn Mesh.place(self, id: PointId) -> Point { @position(id) else Point { x: 0, y: 0 } }
-
-spec fn Mesh.is_listed(self, pin: Pin) -> Bool { pin.from < pin.to and @has_pin(pin.from, pin.to) }
-
-spec fn lists(partners: Map<PointId, List<PointId>>, a: PointId, b: PointId) -> Bool {
-  partners.get(a) is some(others) and others.has(b)
-}
-
-spec fn lists_once(partners: Map<PointId, List<PointId>>) -> Bool {
-  every _, others in partners { others.all_distinct(other => other) }
 }
