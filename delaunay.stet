@@ -4,7 +4,7 @@
 
 pub module
 
-part core/mesh_edits, core/mesh_readings, core/mesh_rules
+part core/mesh_edits, core/mesh_readings, core/mesh_rules, core/proofs/mesh
 
 import ./core/borders
 import ./core/contours
@@ -236,25 +236,14 @@ pub fn Mesh.dissolve(edit self, id: PointId) -> T fails Refusal {
   }
 
   claim @keeps_other_points(old self, id)
+
+  // Exactly these pins are left, so no line through the point is broken, and at most one is new.
   claim if succeeds {
     every a: PointId {
       every b: PointId {
         @has_pin(a, b)
           == (((old self).has_pin(a, b) and a != id and b != id) or (old self).links(id, a, b))
       }
-    }
-  }
-
-  // Whatever the point's pins were, no line through it is broken, and at most one pin is new.
-  claim if succeeds {
-    every a in (old self).pinned_to(id) {
-      every b in (old self).pinned_to(id) { a == b or @has_pin(a, b) }
-    }
-  }
-
-  claim every a: PointId {
-    every b: PointId {
-      if @has_pin(a, b) and not (old self).has_pin(a, b) { @adds_no_other_pin(old self, a, b) }
     }
   }
 

@@ -35,7 +35,9 @@ fn Mesh.add_pin(edit self, a: PointId, b: PointId) {
   proved require a != b, @entries.has(a), @entries.has(b), not @has_pin(a, b)
   claim @has_pin(a, b) and @has_pin(b, a) and @keeps_other_pins(old self, a, b)
   claim identical(@entries, old @entries) and identical(@plain, old @plain)
-  claim if (old self).pins_are_apart() and (old self).has_room(a, b) { @pins_are_apart() }
+  claim if (old self).pins_are_apart() and (old self).is_clear(a, @place(b), b) {
+    @pins_are_apart()
+  }
 
   @partners.get_or_insert(a, []).push(b)
   @partners.get_or_insert(b, []).push(a)
@@ -70,7 +72,7 @@ fn Mesh.lift(edit self, from: PointId, to: PointId) {
 // A pin that would be crossed by one between two points.
 fn Mesh.obstacle_between(self, a: PointId, b: PointId) -> Pin? {
   claim if result is some(pin) { @blocks(pin, a, @place(b)) }
-  claim if result is none and @walks_find_pins() { @has_room(a, b) }
+  claim if result is none and @walks_find_pins() { @is_clear(a, @place(b), b) }
 
   // It's quicker to walk from the end that has fewer edges.
   if @shown().graph.is_busier(@entries[a].vertex, @entries[b].vertex) {
@@ -99,25 +101,12 @@ fn Mesh.obstacle(self, anchor: PointId, goal: Point, other: PointId) -> Pin? {
     return pin
   }
 
-  prove every pin in met {
-    pin.from == other or pin.to == other or not @blocks(pin, anchor, goal)
-  }
-
-  prove if @walks_find_pins() {
-    every pin: Pin {
+  proof if @walks_find_pins() {
+    prove every pin: Pin {
       if @is_listed(pin) and @blocks(pin, anchor, goal) { met.has(pin) }
     }
-  }
 
-  prove every a: PointId {
-    every b: PointId {
-      if @walks_find_pins() and lists(@partners, a, b) and a != other and b != other {
-        not crosses(@place(anchor), goal, @place(a), @place(b))
-      }
-    }
-  } by {
-    prove @is_listed(Pin.between(a, b))
-    prove not @blocks(Pin.between(a, b), anchor, goal)
+    @listed_pins_suffice(anchor, goal, other)
   }
 
   none

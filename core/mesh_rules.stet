@@ -24,13 +24,6 @@ spec fn Mesh.keeps_other_pins(self, before: Mesh<T>, from: PointId, to: PointId)
   }
 }
 
-// Whether every pin was there before, apart from one between `from` and `to`.
-spec fn Mesh.adds_no_other_pin(self, before: Mesh<T>, from: PointId, to: PointId) -> Bool {
-  every pin: Pin {
-    if @is_listed(pin) { pin == Pin.between(from, to) or before.is_listed(pin) }
-  }
-}
-
 // Whether a point is pinned to two different points, and to no others.
 spec fn Mesh.links(self, id: PointId, a: PointId, b: PointId) -> Bool {
   a != b and @has_pin(id, a) and @has_pin(id, b) and not @is_junction(id)
@@ -51,22 +44,14 @@ spec fn Mesh.blocks(self, pin: Pin, anchor: PointId, goal: Point) -> Bool {
   @has_pin(pin.from, pin.to) and crosses(@place(anchor), goal, @place(pin.from), @place(pin.to))
 }
 
-// Whether that segment would cross no pins, apart from those of the point `other`.
+// Whether that segment would cross no pins, apart from those of the point `other`. If that point is
+// at the goal, nothing is left out, since segments that share an end don't cross.
 spec fn Mesh.is_clear(self, anchor: PointId, goal: Point, other: PointId) -> Bool {
   every a: PointId {
     every b: PointId {
       if lists(@partners, a, b) and a != other and b != other {
         not crosses(@place(anchor), goal, @place(a), @place(b))
       }
-    }
-  }
-}
-
-// Whether a pin between two points would cross no other.
-spec fn Mesh.has_room(self, from: PointId, to: PointId) -> Bool {
-  every a: PointId {
-    every b: PointId {
-      if lists(@partners, a, b) { not crosses(@place(from), @place(to), @place(a), @place(b)) }
     }
   }
 }
