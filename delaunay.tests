@@ -1,6 +1,7 @@
 // Tests that need a mesh which users can't make. The rest are in tests/.
 
 import random
+import ./core/triangulation { Patience }
 import ./tests/helpers/basics { at }
 import ./tests/helpers/layouts { Layout }
 import ./tests/judges/model { expect_edits_agree }
@@ -9,7 +10,8 @@ import ./tests/judges/triangles { expect_sound }
 // A mesh that's rebuilt whenever a removal or an unpinning needs any flip at all, and that plans
 // the sides of every pin that does.
 fn impatient_mesh() -> Mesh<Int> {
-  Mesh { ..Mesh<Int>.new(), plain: Triangulation.new(patience: 0) }
+  patience = Patience { flips_before_rebuild: 0, flips_before_plan: 0, max_unplanned_edges: 0 }
+  Mesh { ..Mesh<Int>.new(), plain: Triangulation.new(patience) }
 }
 
 test "a rebuild keeps each of the pins that overlap on an edge" {

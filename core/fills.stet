@@ -22,10 +22,15 @@ fn Triangulation.fill_star(edit self, rim: [Edge], centre: Point) -> List<Edge> 
   added
 }
 
-// Fills the bays on the left of a path, as a Graham scan does, and returns the new edges. It only
-// adds those that `may_join` allows. The path's corners have to be in sight, in order, of a point
-// or a segment on that side.
-fn Triangulation.fill_bays(
+// Fills the bays on the left of a path, as a Graham scan does, and returns the new edges. The
+// path's corners have to be in sight, in order, of a point or a segment on that side.
+fn Triangulation.fill_bays(edit self, path: [Edge]) -> List<Edge> {
+  // Any ear will do, since flips come afterward.
+  @fill_bays_where(path, may_join: (_, _) => true)
+}
+
+// The same, but it only clips an ear if `may_join` allows the edge between the ear's outer corners.
+fn Triangulation.fill_bays_where(
   edit self,
   path: [Edge],
   may_join: fn(Point, Point) -> Bool,
@@ -48,10 +53,10 @@ fn Triangulation.fill_bays(
 }
 
 // Triangulates the hole between a path and the edge that joins its ends. Returns the new edges.
-// It takes about as long as 4 * patience flips for each edge.
+// It takes about as long as 64 flips for each edge.
 fn Triangulation.fill_by_plan(edit self, path: [Edge]) -> List<Edge> {
   wanted = @plan_side(path)
-  @fill_bays(path, (from, to) => wanted.has((from, to)))
+  @fill_bays_where(path, (from, to) => wanted.has((from, to)))
 }
 
 // The half-edges of a triangulation of just a path's corners, in which the path is pinned. Those

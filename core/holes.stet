@@ -24,11 +24,7 @@ fn Triangulation.cut_out(edit self, vertex: Vertex, spokes: [Edge]) {
 
   for spoke in spokes { @graph.delete(spoke) }
 
-  added = if gap is none {
-    @fill_star(rim, @graph.position(vertex))
-  } else {
-    @fill_bays(rim, (_, _) => true)
-  }
+  added = if gap is none { @fill_star(rim, @graph.position(vertex)) } else { @fill_bays(rim) }
 
   changed = rim + added
   if gap is not none { @hull.add_uncovered(@graph, changed) }
@@ -46,16 +42,17 @@ fn Triangulation.cut_through(edit self, in_way: [Edge], first: Edge, to: Vertex,
   left = @path_to(@graph.after(right[right.size - 1]), @graph.origin(first))
 
   // Filling the right side ends with the edge along the segment.
-  var added = @fill_bays(right, (_, _) => true)
+  var added = @fill_bays(right)
   along = added.pop() else panic("a side has a corner")
   @holders[along.undirected()] = pins
-  added.append(@fill_bays(left, (_, _) => true))
+  added.append(@fill_bays(left))
 
   // Beside a row, that leaves at most about one flip for each edge. Other shapes can leave k² / 2,
   // so a large hole that needs more is planned instead. Its rim is in the result and is never
   // flipped, so deleting the new edges opens the same hole again.
-  is_large = added.size > 16 * @patience
-  if @restore(added, max_flips: if is_large { @patience * added.size / 8 } else { none }) { return }
+  is_large = added.size > @patience.max_unplanned_edges
+  max_flips = if is_large { some(@patience.flips_before_plan * added.size) } else { none }
+  if @restore(added, max_flips) { return }
   for edge in added { @graph.delete(edge) }
   _ = @restore(@fill_by_plan(right) + @fill_by_plan(left), max_flips: none)
 }

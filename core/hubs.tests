@@ -1,6 +1,6 @@
 import random
 import ./geometry { Coordinate, max_coordinate }
-import ./triangulation { Pin, Triangulation }
+import ./triangulation { Patience, Pin, Triangulation }
 import ../tests/helpers/basics { at }
 
 test "bearings rise counterclockwise, even between the closest directions" {
@@ -34,8 +34,10 @@ fn Graph.expect_spoke(self, vertex: Vertex, goal: Point) {
 }
 
 test "a hub's spokes are found by their direction, through edits and rebuilds" (seed: u32) {
+  hasty = Patience { flips_before_rebuild: 1, flips_before_plan: 0, max_unplanned_edges: 16 }
+
   // The first two vertices are the ends of a pin, which has a row on each side.
-  var rng = random.new(seed), mesh = Triangulation.new(patience: each(1, 16))
+  var rng = random.new(seed), mesh = Triangulation.new(each(hasty, Patience {}))
   var vertices = Map<Point, Vertex>()
   mesh.insert(0, at(rng.between(-9, 99), 50), none)
   mesh.insert(1, at(rng.between(900, 999), 50), 0)

@@ -1,5 +1,5 @@
 import random
-import ./triangulation { Triangulation }
+import ./triangulation { Patience, Triangulation }
 import ../tests/helpers/basics { at }
 
 // Shapes whose hulls have many edges.
@@ -52,7 +52,8 @@ fn expect_up_to_date(mesh: Triangulation) {
 }
 
 test "the landmarks follow the hull through edits and rebuilds" (shape: Shape, seed: u32) {
-  var rng = random.new(seed), plot = Plot { mesh: Triangulation.new(patience: each(0, 16)) }
+  hasty = Patience { flips_before_rebuild: 0, flips_before_plan: 0, max_unplanned_edges: 0 }
+  var rng = random.new(seed), plot = Plot { mesh: Triangulation.new(each(hasty, Patience {})) }
   for _ in 0..150 {
     plot.toggle_at_random(shape, 40, edit rng)
     expect_up_to_date(plot.mesh)

@@ -9,7 +9,8 @@ fn Triangulation.restore_or_rebuild(edit self, take suspects: List<Edge>) {
     Triangulation.rebuild called or (@is_rearrangement_of(old self) and @is_delaunay())
   }
 
-  if not @restore(suspects, max_flips: @patience * @graph.capacity()) { @rebuild() }
+  max_flips = @patience.flips_before_rebuild * @graph.capacity()
+  if not @restore(suspects, max_flips) { @rebuild() }
 }
 
 fn Triangulation.rebuild(edit self) {

@@ -9,8 +9,20 @@ import ./hull { Hull }
 import ./sites { PointId, insertion_order }
 import ./walk
 
-// Flipping each edge this many times takes about as long as building the triangulation again.
-const flips_per_rebuilt_edge = 16
+// Flips are the quickest way to mend most edits, but changing k edges can take k² of them. These
+// say when an edit gives up on them. Tests lower them, so that small meshes are treated as large
+// ones are.
+pub data Patience {
+  // A removal or an unpinning may take this many flips for each of the mesh's edges, and then
+  // builds it afresh. The two take about as long.
+  flips_before_rebuild: Size = 16,
+
+  // A pin may take this many flips for each edge that it adds, and then fills its hole by a plan.
+  flips_before_plan: Size = 2,
+
+  // A hole that takes no more edges than this is never planned, since its flips are few at worst.
+  max_unplanned_edges: Size = 256,
+}
 
 // A pinned segment. `from` is the older point.
 pub data Pin { from: PointId, to: PointId }
@@ -25,12 +37,10 @@ pub type Triangulation {
   // pins that overlap share some.
   holders: Map<Edge, List<Pin>>,
 
-  // How many flips an edit may take for each edge before it builds afresh instead. Tests lower
-  // this, so that small meshes are treated as large ones are.
-  patience: Size,
+  patience: Patience,
 }
 
-pub fn Triangulation.new(patience: Size = flips_per_rebuilt_edge) -> Triangulation {
+pub fn Triangulation.new(patience: Patience = Patience {}) -> Triangulation {
   Triangulation { graph: Graph.new(), hull: Hull.new(), holders: Map(), patience }
 }
 
