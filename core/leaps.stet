@@ -21,33 +21,51 @@ const spokes_per_guess = 12
 
 // The same as `walk.locate`, from a vertex that's near. It's none if there are no vertices.
 pub fn locate(graph: Graph, sites: Sites, goal: Point) -> Location? {
-  var vertex = try sites.near(goal)
-  while graph.position(vertex) != goal {
-    way = Way { start: graph.position(vertex), goal }
-    var crossings = 0, next_guess = first_guess, noted: Edge? = none, last_hub: Vertex? = none
-    location = walk.advance_leaping(graph, vertex, goal, edge => {
-      crossings += 1
-      earlier = noted else edge
-      var later = edge
-      if crossings % look_back == 0 {
-        if common_end(graph, earlier, edge) is some(hub) and hub != last_hub {
-          last_hub = hub
-          later = way.leap_around(graph, hub, edge)
-        } else if crossings >= next_guess {
-          next_guess = 2 * crossings
-          later = way.leap_along(graph, sites, earlier, edge)
-        }
-      }
+  near = try sites.near(goal)
+  var progress = Progress { way: Way { start: graph.position(near), goal } }
+  walk.locate(graph, near, goal, edge => progress.cross(graph, sites, edge))
+}
 
-      if noted is none or crossings % look_back == 0 { noted = later }
-      later
-    })
+// What a walk remembers, in order to choose its leaps.
+type Progress {
+  way: Way,
+  crossings: Int = 0,
 
-    :vertex(reached) = location else return location
-    vertex = reached
+  // The edge that it went on from when it last looked back, or else the first that it crossed.
+  checkpoint: Edge? = none,
+
+  // The hub that it last leapt around. A second leap there would get no further.
+  last_hub: Vertex? = none,
+
+  // It makes no guess until it has crossed this many edges.
+  next_guess: Int = first_guess,
+}
+
+// Counts an edge that the walk has crossed, and returns the one to go on from.
+fn Progress.cross(edit self, graph: Graph, sites: Sites, edge: Edge) -> Edge {
+  @crossings += 1
+  if @checkpoint is some(earlier) and @crossings % look_back == 0 {
+    later = @leap(graph, sites, earlier, edge)
+    @checkpoint = later
+    return later
   }
 
-  :vertex(vertex)
+  if @checkpoint is none { @checkpoint = edge }
+  edge
+}
+
+// Chooses a leap, given the edge that the walk has just crossed and the one at its checkpoint.
+fn Progress.leap(edit self, graph: Graph, sites: Sites, earlier: Edge, edge: Edge) -> Edge {
+  // If the two share an end, the walk is in a fan, and that end is its hub.
+  if common_end(graph, earlier, edge) is some(hub) and hub != @last_hub {
+    @last_hub = hub
+    return @way.leap_around(graph, hub, edge)
+  }
+
+  // Otherwise it may be going along a row, but a guess at that is only worth making now and then.
+  if @crossings < @next_guess { return edge }
+  @next_guess = 2 * @crossings
+  @way.leap_along(graph, sites, earlier, edge)
 }
 
 // Both edges lead from the way's left to its right.

@@ -63,6 +63,7 @@ fn stops(mesh: Triangulation, sites: Sites, from: Point, to: Point) -> List<Stop
     location = walk.depart(mesh.graph, location, from, to, edge => {
       mix = surface.mix_across(mesh.graph, edge, from, to)
       found.push(Stop { mix, is_pinned: mesh.is_pinned(edge) })
+      edge
     })
 
     if stop_at(mesh, location, to) is some(stop) { found.push(stop) }

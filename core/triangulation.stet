@@ -96,7 +96,11 @@ pub fn Triangulation.pin(edit self, a: Vertex, b: Vertex, pins: [Pin]) {
   var vertex = from
   while vertex != to {
     var crossed = List<Edge>()
-    reached = @next_stop(vertex, to, edge => crossed.push(edge))
+    reached = @next_stop(vertex, to, edge => {
+      crossed.push(edge)
+      edge
+    })
+
     if crossed.is_empty() {
       @holders.get_or_insert(@edge_between(vertex, reached).undirected(), []).extend(pins)
     } else {
@@ -155,7 +159,12 @@ pub fn Triangulation.pins_met(self, from: Vertex, goal: Point) -> List<Pin> {
       }
     }
 
-    :vertex(reached) = walk.advance(@graph, vertex, goal, edge => met.push(edge)) else break
+    location = walk.advance(@graph, vertex, goal, edge => {
+      met.push(edge)
+      edge
+    })
+
+    :vertex(reached) = location else break
     vertex = reached
   }
 
@@ -180,7 +189,7 @@ fn Triangulation.quieter_first(self, a: Vertex, b: Vertex) -> (Vertex, Vertex) {
 }
 
 // The next vertex on the segment between two others.
-fn Triangulation.next_stop(self, from: Vertex, to: Vertex, on_cross: fn(Edge)) -> Vertex {
+fn Triangulation.next_stop(self, from: Vertex, to: Vertex, on_cross: fn(Edge) -> Edge) -> Vertex {
   :vertex(reached) = walk.advance(@graph, from, @graph.position(to), on_cross)
     else panic("a walk toward a vertex stops at a vertex")
   reached

@@ -1,5 +1,9 @@
 // Walks through a triangulation in a straight line. Unlike a walk that only heads roughly toward
 // its goal, this one ends even if the triangles aren't Delaunay, as they may not be near a pin.
+//
+// Every walk hands each edge that it crosses to `on_cross`, pointing from the line's left to its
+// right, and goes on from the edge that's returned. That's the same one, unless the caller knows
+// one that the segment crosses later, and leaps to it.
 
 import ./geometry { Point, is_between, twice_area }
 import ./graph { Edge, Graph, Vertex }
@@ -11,10 +15,16 @@ pub type Location =
   | outside(Edge)   // In the outer face, on the left of this edge, whose origin it can see.
   | apart(Vertex)   // Away from the graph's only vertex.
 
-pub fn locate(graph: Graph, from: Vertex, goal: Point) -> Location {
+// Walks from a vertex all the way to a goal, or until it leaves the hull.
+pub fn locate(
+  graph: Graph,
+  from: Vertex,
+  goal: Point,
+  on_cross: fn(Edge) -> Edge = never_leap,
+) -> Location {
   var vertex = from
   while graph.position(vertex) != goal {
-    location = advance(graph, vertex, goal, _ => {})
+    location = advance(graph, vertex, goal, on_cross)
     :vertex(reached) = location else return location
     vertex = reached
   }
@@ -22,25 +32,11 @@ pub fn locate(graph: Graph, from: Vertex, goal: Point) -> Location {
   :vertex(vertex)
 }
 
+pub fn never_leap(crossed: Edge) -> Edge { crossed }
+
 // Walks from a vertex toward a goal that's somewhere else, and stops there, at the next vertex or
-// on leaving the hull. Each edge that it crosses is reported, pointing from its left to its right.
-pub fn advance(graph: Graph, from: Vertex, goal: Point, on_cross: fn(Edge)) -> Location {
-  advance_leaping(graph, from, goal, edge => reported(edge, on_cross))
-}
-
-fn reported(edge: Edge, on_cross: fn(Edge)) -> Edge {
-  on_cross(edge)
-  edge
-}
-
-// The same, but it goes on from the edge that `leap` returns, which is either the one that it has
-// just crossed, or one that the segment crosses later.
-pub fn advance_leaping(
-  graph: Graph,
-  from: Vertex,
-  goal: Point,
-  leap: fn(Edge) -> Edge,
-) -> Location {
+// on leaving the hull.
+pub fn advance(graph: Graph, from: Vertex, goal: Point, on_cross: fn(Edge) -> Edge) -> Location {
   start = graph.position(from)
   spoke = graph.spoke_toward(from, goal) else return :apart(from)
   end = graph.end(spoke)
@@ -50,7 +46,7 @@ pub fn advance_leaping(
   }
 
   if not graph.has_triangle(spoke) { return :outside(spoke) }
-  cross_triangles(graph, graph.after(spoke), start, goal, leap)
+  cross_triangles(graph, graph.after(spoke), start, goal, on_cross)
 }
 
 // The same as `advance`, along the line from `start`, which needn't be a vertex. The location is
@@ -60,18 +56,24 @@ pub fn depart(
   location: Location,
   start: Point,
   goal: Point,
-  on_cross: fn(Edge),
+  on_cross: fn(Edge) -> Edge,
 ) -> Location {
   match location {
     :vertex(vertex) => advance(graph, vertex, goal, on_cross)
     :edge(edge) => leave_edge(graph, edge, start, goal, on_cross)
     :triangle(edge) => leave_triangle(graph, edge, start, goal, on_cross)
-    :outside(edge) => cross_triangles(graph, edge, start, goal, next => reported(next, on_cross))
+    :outside(edge) => cross_triangles(graph, edge, start, goal, on_cross)
     :apart(_) => panic("a walk begins at the mesh")
   }
 }
 
-fn leave_edge(graph: Graph, edge: Edge, start: Point, goal: Point, on_cross: fn(Edge)) -> Location {
+fn leave_edge(
+  graph: Graph,
+  edge: Edge,
+  start: Point,
+  goal: Point,
+  on_cross: fn(Edge) -> Edge,
+) -> Location {
   side = twice_area(graph.start(edge), graph.end(edge), goal)
   if side == 0 {
     if is_between(graph.start(edge), goal, graph.end(edge)) { return :edge(edge) }
@@ -90,7 +92,7 @@ fn leave_triangle(
   edge: Edge,
   start: Point,
   goal: Point,
-  on_cross: fn(Edge),
+  on_cross: fn(Edge) -> Edge,
 ) -> Location {
   for ahead in [edge, graph.after(edge), graph.before(edge)] {
     turn = twice_area(start, goal, graph.end(ahead))
@@ -99,7 +101,7 @@ fn leave_triangle(
       return :vertex(graph.target(ahead))
     }
 
-    return cross_triangles(graph, ahead, start, goal, next => reported(next, on_cross))
+    return cross_triangles(graph, ahead, start, goal, on_cross)
   }
 
   panic("a line that passes through a triangle leaves it")
@@ -111,7 +113,7 @@ fn cross_triangles(
   first: Edge,
   start: Point,
   goal: Point,
-  leap: fn(Edge) -> Edge,
+  on_cross: fn(Edge) -> Edge,
 ) -> Location {
   var ahead = first
   loop {
@@ -119,7 +121,7 @@ fn cross_triangles(
     if side > 0 { return :triangle(ahead) }
     if side == 0 { return :edge(ahead) }
 
-    crossed = leap(ahead.twin())
+    crossed = on_cross(ahead.twin())
     if not graph.has_triangle(crossed) { return :outside(crossed) }
 
     apex = graph.apex(crossed)

@@ -45,6 +45,7 @@ test "a walk reports the edges that it crosses, up to the hull" {
   var crossed = List<(u32, u32)>()
   _ = advance(graph, 0, at(9, 5), edge => {
     crossed.push((u32(graph.origin(edge)), u32(graph.target(edge))))
+    edge
   })
 
   expect crossed == [(3, 1), (2, 1)]
