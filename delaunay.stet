@@ -6,12 +6,12 @@ pub module
 
 part core/mesh_edits, core/mesh_readings, core/mesh_rules, core/proofs/mesh
 
-import ./core/borders
 import ./core/contours
 import ./core/geometry { crosses, segments_cross, turns_left }
 import ./core/graph { Vertex }
 import ./core/heights { Mean }
 import ./core/leaps
+import ./core/rounding
 import ./core/samples { Samples }
 import ./core/section
 import ./core/sibson
@@ -43,7 +43,7 @@ pub type Pin = triangulation.Pin
 pub type Cell = voronoi.Cell
 pub type Side = voronoi.Side
 pub type Polygon = voronoi.Polygon
-pub type Corner = borders.Corner
+pub type Corner = rounding.Corner
 
 // How much a point counts toward the value at some position.
 pub data Weight { id: PointId, weight: F64 }

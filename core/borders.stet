@@ -4,9 +4,7 @@
 must not panic
 
 import ./geometry { Point, max_coordinate }
-
-// A position that has been rounded to floats.
-pub data Corner { x: F64, y: F64 }
+import ./rounding { Corner, fixed_point_quotient }
 
 const max_limit = 2 * max_coordinate * max_coordinate
 const max_numerator: i128 = 4 * i128(max_limit) * max_coordinate
@@ -76,16 +74,7 @@ pub fn Border.meet(self, next: Border) -> Meeting {
 }
 
 pub fn Meeting.rounded(self) -> Corner {
-  Corner { x: quotient(@x, 2 * i128(@w)), y: quotient(@y, 2 * i128(@w)) }
-}
-
-// Dividing before converting gives equal fractions the same float, so cells that share a corner
-// agree on it to the last bit.
-pub fn quotient(numerator: i128, denominator: i128) -> F64 {
-  require 0 < denominator <= 2 * i128(Int.max_value())
-
-  scale: i128 = 1 << 62
-  F64(numerator / denominator) + F64(numerator % denominator * scale / denominator) / F64(scale)
+  Corner { x: fixed_point_quotient(@x, 2 * i128(@w)), y: fixed_point_quotient(@y, 2 * i128(@w)) }
 }
 
 // Where the bisectors of a triangle's sides meet is equally far from its corners.

@@ -4,9 +4,9 @@
 // A crossed edge is always taken from its high end to its low one. A line that keeps the high side
 // on its left then runs into the triangle on that edge's left.
 
-import ./borders { Corner }
 import ./graph { Edge, Graph, Vertex }
 import ./heights { Height, Mean }
+import ./rounding { Corner }
 
 // A line of at least two corners, with the high ground on its left. An open one runs from the hull
 // to the hull. A closed one goes on from its last corner to its first, which isn't repeated.

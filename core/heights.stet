@@ -1,7 +1,7 @@
 // The heights of vertices, which are exact fractions until an answer is rounded.
 
-import ./borders { Corner }
 import ./geometry { Coordinate, Point }
+import ./rounding { Corner, floating_quotient }
 
 pub type Height = Coordinate
 
@@ -39,15 +39,15 @@ pub fn mixed(parts: [(Mean, Int)]) -> F64 {
     rest += F64(amount) * (F64(mean.sum % mean.count) / F64(mean.count))
   }
 
-  ratio(whole, total) + rest / F64(total)
+  floating_quotient(whole, total) + rest / F64(total)
 }
 
 // Where an edge reaches a level, given the heights of its high and low ends.
 pub fn corner_at(level: Height, top: Point, high: Mean, bottom: Point, low: Mean) -> Corner {
   (of_top, of_bottom) = level_amounts(level, high, low)
   Corner {
-    x: ratio(of_top * top.x + of_bottom * bottom.x, of_top + of_bottom),
-    y: ratio(of_top * top.y + of_bottom * bottom.y, of_top + of_bottom),
+    x: floating_quotient(of_top * top.x + of_bottom * bottom.x, of_top + of_bottom),
+    y: floating_quotient(of_top * top.y + of_bottom * bottom.y, of_top + of_bottom),
   }
 }
 
@@ -63,9 +63,4 @@ fn level_amounts(level: Height, high: Mean, low: Mean) -> (i128, i128) {
   }
 
   (-low.excess(level) * high.count, high.excess(level) * low.count)
-}
-
-// Dividing before converting keeps a whole number exact.
-fn ratio(numerator: i128, denominator: i128) -> F64 {
-  F64(numerator / denominator) + F64(numerator % denominator) / F64(denominator)
 }

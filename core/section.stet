@@ -1,11 +1,11 @@
 // Sections. An exact walk along the segment settles which stations there are and their order, and
 // only then is each one rounded.
 
-import ./borders { Corner, quotient }
 import ./geometry { Point, is_between, twice_area }
 import ./graph { Graph, Vertex }
 import ./heights { Mean }
 import ./leaps
+import ./rounding { Corner, fixed_point_quotient }
 import ./sites { Sites }
 import ./surface { Part }
 import ./triangulation { Triangulation }
@@ -50,7 +50,7 @@ fn offset(graph: Graph, mix: [Part], origin: Point) -> Corner {
   total = mix.sum(part => part.amount)
   x = mix.sum(part => i128(part.amount) * (graph.position(part.vertex).x - origin.x))
   y = mix.sum(part => i128(part.amount) * (graph.position(part.vertex).y - origin.y))
-  Corner { x: quotient(x, total), y: quotient(y, total) }
+  Corner { x: fixed_point_quotient(x, total), y: fixed_point_quotient(y, total) }
 }
 
 fn stops(mesh: Triangulation, sites: Sites, from: Point, to: Point) -> List<Stop> {

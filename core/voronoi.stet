@@ -1,8 +1,9 @@
 // Voronoi cells, which are read from the Delaunay triangulation of the points alone.
 
-import ./borders { Border, Corner, Meeting, bisector, frame }
+import ./borders { Border, Meeting, bisector, frame }
 import ./geometry { Point, circle_depth, squared_distance }
 import ./graph { Edge, Graph, Vertex }
+import ./rounding { Corner }
 
 // A piece of the perpendicular bisector of a cell's site and its neighbour, with the cell on its
 // left. It has no start if it comes from infinity, and no end if it goes there. The ends of a very
