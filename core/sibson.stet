@@ -3,6 +3,7 @@
 
 import ./geometry { Point, circle_depth, twice_area }
 import ./graph { Edge, Graph, Vertex }
+import ./surface { edge_amounts }
 import ./walk
 
 // The weights are positive and add up to 1, apart from rounding. Outside the hull there are none.
@@ -18,7 +19,8 @@ pub fn weights(graph: Graph, near: Vertex, goal: Point) -> List<(Vertex, F64)> {
   }
 }
 
-// On the hull the areas are infinite, and in the limit the weights are linear along the edge.
+// On the hull the areas are infinite, and in the limit the weights are linear along the edge, as a
+// spot's are.
 fn along_hull(graph: Graph, either_way: Edge, goal: Point) -> List<(Vertex, F64)> {
   edge = if graph.start(either_way) < graph.end(either_way) {
     either_way
@@ -26,12 +28,10 @@ fn along_hull(graph: Graph, either_way: Edge, goal: Point) -> List<(Vertex, F64)
     either_way.twin()
   }
 
-  (done, left) = (span(graph.start(edge), goal), span(goal, graph.end(edge)))
-  [(graph.origin(edge), left / (done + left)), (graph.target(edge), done / (done + left))]
+  (first, second) = edge_amounts(graph.start(edge), graph.end(edge), goal)
+  total = F64(first + second)
+  [(graph.origin(edge), F64(first) / total), (graph.target(edge), F64(second) / total)]
 }
-
-// Along one line, this is in proportion to the distance, and exact.
-fn span(a: Point, b: Point) -> F64 { F64((a.x - b.x).abs() + (a.y - b.y).abs()) }
 
 // The boundary of the triangles whose circles have the goal inside, counterclockwise from its least
 // vertex. The triangle on the left of `seed` is one of them.

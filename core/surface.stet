@@ -56,7 +56,8 @@ fn crossing_amounts(left: Point, right: Point, from: Point, to: Point) -> (Int, 
   (twice_area(to, from, right), twice_area(from, to, left))
 }
 
-fn edge_amounts(a: Point, b: Point, position: Point) -> (Int, Int) {
+// The amounts in which two points mix to make a position that's between them.
+pub fn edge_amounts(a: Point, b: Point, position: Point) -> (Int, Int) {
   claim if twice_area(a, b, position) == 0 and is_between(a, position, b) {
     result.0 > 0
       and result.1 > 0
