@@ -401,12 +401,12 @@ pub fn Mesh.pins(self) -> List<Pin> {
 pub fn Mesh.triangles(self) -> List<Triangle> {
   claim every t in result { turns_left(t.a, t.b, t.c) and t.a < t.b and t.a < t.c }
 
-  mesh = @shown().graph
+  graph = @shown().graph
   var triangles = List<Triangle>()
   for vertex in @sites.vertices() {
-    for spoke in mesh.spokes(vertex) {
-      (a, b, c) = (mesh.start(spoke), mesh.end(spoke), mesh.apex(spoke))
-      if a < b and a < c and mesh.has_triangle(spoke) { triangles.push(Triangle { a, b, c }) }
+    for spoke in graph.spokes(vertex) {
+      (a, b, c) = (graph.start(spoke), graph.end(spoke), graph.apex(spoke))
+      if a < b and a < c and graph.has_triangle(spoke) { triangles.push(Triangle { a, b, c }) }
     }
   }
 
@@ -416,11 +416,11 @@ pub fn Mesh.triangles(self) -> List<Triangle> {
 // The edges, in an order that doesn't depend on how the mesh was built. If all the points are in a
 // line, these form a chain, and there are no triangles.
 pub fn Mesh.edges(self) -> List<Edge> {
-  mesh = @shown().graph
+  graph = @shown().graph
   var edges = List<Edge>()
   for vertex in @sites.vertices() {
-    for spoke in mesh.spokes(vertex) {
-      (from, to) = (mesh.start(spoke), mesh.end(spoke))
+    for spoke in graph.spokes(vertex) {
+      (from, to) = (graph.start(spoke), graph.end(spoke))
       if from < to {
         edges.push(Edge { from, to, is_pinned: @shown().is_pinned(spoke) })
       }
@@ -464,10 +464,10 @@ pub fn Mesh.interpolate<T: Owned, R: Owned, E>(
 // The weights are positive and add up to 1, apart from rounding, and repeats split their vertex's
 // equally. Outside the convex hull it's none.
 pub fn Mesh.spot(self, position: Point) -> Spot? {
-  mesh = @shown().graph
-  location = try leaps.locate(mesh, @sites, position)
-  mix = surface.mix_at(mesh, location, position)
-  corners = mix.map(part => mesh.position(part.vertex))
+  graph = @shown().graph
+  location = try leaps.locate(graph, @sites, position)
+  mix = surface.mix_at(graph, location, position)
+  corners = mix.map(part => graph.position(part.vertex))
   on: Feature = match location {
     :outside(_) | :apart(_) => return none
     :vertex(_) => :vertex(position)

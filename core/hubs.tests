@@ -37,31 +37,31 @@ test "a hub's spokes are found by their direction, through edits and rebuilds" (
   hasty = Patience { flips_before_rebuild: 1, flips_before_plan: 0, max_unplanned_edges: 16 }
 
   // The first two vertices are the ends of a pin, which has a row on each side.
-  var rng = random.new(seed), mesh = Triangulation.new(each(hasty, Patience {}))
+  var rng = random.new(seed), triangulation = Triangulation.new(each(hasty, Patience {}))
   var vertices = Map<Point, Vertex>()
-  mesh.insert(0, at(rng.between(-9, 99), 50), none)
-  mesh.insert(1, at(rng.between(900, 999), 50), 0)
+  triangulation.insert(0, at(rng.between(-9, 99), 50), none)
+  triangulation.insert(1, at(rng.between(900, 999), 50), 0)
   pin = Pin.between(0, 1)
-  mesh.pin(0, 1, [pin])
+  triangulation.pin(0, 1, [pin])
   for step in 1..=400 {
     position = at(4 * rng.below(250), if rng.chance(0.01) { 25 } else { 100 * rng.below(2) })
     if vertices.swap_remove(position) is some(vertex) {
-      mesh.remove(vertex)
+      triangulation.remove(vertex)
     } else {
-      vertices[position] = Vertex(u32(mesh.graph.vertex_capacity()))
-      mesh.insert(vertices[position], position, 0)
-      mesh.graph.expect_new_landmarks(vertices[position])
+      vertices[position] = Vertex(u32(triangulation.graph.vertex_capacity()))
+      triangulation.insert(vertices[position], position, 0)
+      triangulation.graph.expect_new_landmarks(vertices[position])
     }
 
     if step % 100 != 0 { continue }
-    mesh.graph.expect_landmarks()
+    triangulation.graph.expect_landmarks()
     for _ in 0..10 {
       goal = at(4 * rng.between(-50, 300), [-1, 0, 25, 49, 100][rng.below(5)])
-      mesh.graph.expect_spoke(Vertex(u32(rng.below(2))), goal)
+      triangulation.graph.expect_spoke(Vertex(u32(rng.below(2))), goal)
     }
 
-    mesh.unpin(0, 1, pin)
-    mesh.graph.expect_landmarks()
-    mesh.pin(0, 1, [pin])
+    triangulation.unpin(0, 1, pin)
+    triangulation.graph.expect_landmarks()
+    triangulation.pin(0, 1, [pin])
   }
 }

@@ -20,7 +20,7 @@ const max_samples = 5
 const short_search = 64
 
 // A sample numbers its own vertices.
-type Sample { sites: Sites, mesh: Triangulation }
+type Sample { sites: Sites, triangulation: Triangulation }
 
 // The largest sample comes first.
 pub type Samples { levels: List<Sample> }
@@ -29,7 +29,7 @@ pub fn Samples.new() -> Samples {
   Samples {
     levels: List.filled_by(max_samples, _ => Sample {
       sites: Sites.new(),
-      mesh: Triangulation.new(),
+      triangulation: Triangulation.new(),
     }),
   }
 }
@@ -38,14 +38,14 @@ pub fn Samples.new() -> Samples {
 pub fn Samples.add(edit self, position: Point) {
   for edit sample in @levels[..samples_with(position)] {
     near = sample.sites.near(position)
-    sample.mesh.insert(sample.sites.open(position), position, near)
+    sample.triangulation.insert(sample.sites.open(position), position, near)
   }
 }
 
 // Call this for each vertex that goes.
 pub fn Samples.remove(edit self, position: Point) {
   for edit sample in @levels[..samples_with(position)] {
-    sample.mesh.remove(sample.sites.at(position) else panic("it was added"))
+    sample.triangulation.remove(sample.sites.at(position) else panic("it was added"))
     sample.sites.close(position)
   }
 }
@@ -76,8 +76,9 @@ fn search(graph: Graph, sites: Sites, thinner: [Sample], goal: Point) -> Vertex?
 
   // allow(deep-input): there are only `max_samples` samples.
   if thinner.first() is some(next)
-      and search(next.mesh.graph, next.sites, thinner[1..], goal) is some(vertex) {
-    start = sites.at(next.mesh.graph.position(vertex)) else panic("it's in the sample before")
+      and search(next.triangulation.graph, next.sites, thinner[1..], goal) is some(vertex) {
+    start =
+      sites.at(next.triangulation.graph.position(vertex)) else panic("it's in the sample before")
   }
 
   voronoi.nearest(graph, start, goal, max_looks: none)

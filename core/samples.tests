@@ -1,7 +1,7 @@
 import random
 
 fn Sample.positions(self) -> List<Point> {
-  @sites.vertices().map(vertex => @mesh.graph.position(vertex)).sorted()
+  @sites.vertices().map(vertex => @triangulation.graph.position(vertex)).sorted()
 }
 
 test "the samples of a row thin out evenly, and follow its removals" {

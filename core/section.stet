@@ -19,7 +19,7 @@ pub data Station { position: Corner, distance: F64, height: F64, is_pinned: Bool
 data Stop { mix: List<Part>, is_pinned: Bool }
 
 pub fn stations<E>(
-  mesh: Triangulation,
+  triangulation: Triangulation,
   sites: Sites,
   from: Point,
   to: Point,
@@ -27,15 +27,15 @@ pub fn stations<E>(
 ) -> List<Station> fails E {
   // A vertex may have many repeats, and be at the end of many crossed edges.
   var known = Map<Vertex, Mean>(), found = List<Station>()
-  for stop in stops(mesh, sites, from, to) {
+  for stop in stops(triangulation, sites, from, to) {
     for part in stop.mix {
       if not known.has(part.vertex) { known[part.vertex] = height_of(part.vertex) }
     }
 
     // Each step of this rounds a greater number to one that's no less, so distances never fall.
-    gone = offset(mesh.graph, stop.mix, from)
+    gone = offset(triangulation.graph, stop.mix, from)
     found.push(Station {
-      position: offset(mesh.graph, stop.mix, Point { x: 0, y: 0 }),
+      position: offset(triangulation.graph, stop.mix, Point { x: 0, y: 0 }),
       distance: (gone.x * gone.x + gone.y * gone.y).sqrt(),
       height: heights.mixed(stop.mix.map(part => (known[part.vertex], part.amount))),
       is_pinned: stop.is_pinned,
@@ -53,20 +53,21 @@ fn offset(graph: Graph, mix: [Part], origin: Point) -> Corner {
   Corner { x: fixed_point_quotient(x, total), y: fixed_point_quotient(y, total) }
 }
 
-fn stops(mesh: Triangulation, sites: Sites, from: Point, to: Point) -> List<Stop> {
-  var location = first_location(mesh, sites, from, to) else return []
+fn stops(triangulation: Triangulation, sites: Sites, from: Point, to: Point) -> List<Stop> {
+  graph = triangulation.graph
+  var location = first_location(triangulation, sites, from, to) else return []
   var found = List<Stop>()
-  if stop_at(mesh, location, from) is some(stop) { found.push(stop) }
+  if stop_at(triangulation, location, from) is some(stop) { found.push(stop) }
   if from == to { return found }
 
-  while location is not :vertex(vertex) or mesh.graph.position(vertex) != to {
-    location = walk.depart(mesh.graph, location, from, to, edge => {
-      mix = surface.mix_across(mesh.graph, edge, from, to)
-      found.push(Stop { mix, is_pinned: mesh.is_pinned(edge) })
+  while location is not :vertex(vertex) or graph.position(vertex) != to {
+    location = walk.depart(graph, location, from, to, edge => {
+      mix = surface.mix_across(graph, edge, from, to)
+      found.push(Stop { mix, is_pinned: triangulation.is_pinned(edge) })
       edge
     })
 
-    if stop_at(mesh, location, to) is some(stop) { found.push(stop) }
+    if stop_at(triangulation, location, to) is some(stop) { found.push(stop) }
     if location is not :vertex(_) { break }
   }
 
@@ -74,44 +75,48 @@ fn stops(mesh: Triangulation, sites: Sites, from: Point, to: Point) -> List<Stop
 }
 
 // The stop at a vertex, or else at one of the segment's ends, unless that's outside the hull.
-fn stop_at(mesh: Triangulation, location: Location, end: Point) -> Stop? {
+fn stop_at(triangulation: Triangulation, location: Location, end: Point) -> Stop? {
   is_pinned = match location {
     :outside(_) | :apart(_) => return none
-    :vertex(vertex) => mesh.graph.spokes(vertex).any(spoke => mesh.is_pinned(spoke))
-    :edge(edge) => mesh.is_pinned(edge)
+    :vertex(vertex) =>
+      triangulation.graph.spokes(vertex).any(spoke => triangulation.is_pinned(spoke))
+    :edge(edge) => triangulation.is_pinned(edge)
     :triangle(_) => false
   }
 
-  Stop { mix: surface.mix_at(mesh.graph, location, end), is_pinned }
+  Stop { mix: surface.mix_at(triangulation.graph, location, end), is_pinned }
 }
 
 // Where the walk begins, or none if the segment misses the hull. A start that's outside is never
 // located, since the walk to it could cross the whole mesh.
-fn first_location(mesh: Triangulation, sites: Sites, from: Point, to: Point) -> Location? {
+fn first_location(triangulation: Triangulation, sites: Sites, from: Point, to: Point) -> Location? {
+  graph = triangulation.graph
   near = try sites.near(from)
-  if mesh.graph.edge_from(near) is none {
-    only = mesh.graph.position(near)
+  if graph.edge_from(near) is none {
+    only = graph.position(near)
     is_passed = twice_area(from, to, only) == 0 and is_between(from, only, to)
     return if is_passed or only == from or only == to { :vertex(near) } else { none }
   }
 
   // Any line will do for a segment that has no length.
   ahead = if from == to { Point { x: Int(from.x == 0), y: from.y } } else { to }
-  way_in = try find_gate(mesh, from, ahead)
-  if is_before(mesh.graph, to, way_in, from < ahead) { return none }
-  if is_before(mesh.graph, from, way_in, from < ahead) { return way_in }
+  way_in = try find_gate(triangulation, from, ahead)
+  if is_before(graph, to, way_in, from < ahead) { return none }
+  if is_before(graph, from, way_in, from < ahead) { return way_in }
 
-  way_out = find_gate(mesh, ahead, from) else panic("a line that enters the hull leaves it")
-  if is_before(mesh.graph, from, way_out, ahead < from) { return none }
-  leaps.locate(mesh.graph, sites, from)
+  way_out =
+    find_gate(triangulation, ahead, from) else panic("a line that enters the hull leaves it")
+  if is_before(graph, from, way_out, ahead < from) { return none }
+  leaps.locate(graph, sites, from)
 }
 
 // The vertex at which a whole line first touches the hull, or else the outside of the edge that it
 // first crosses.
-fn find_gate(mesh: Triangulation, from: Point, to: Point) -> Location? {
-  edge = try mesh.hull.entrance(mesh.graph, from, to)
-  for end in [mesh.graph.origin(edge), mesh.graph.target(edge)] {
-    if twice_area(from, to, mesh.graph.position(end)) == 0 { return :vertex(end) }
+fn find_gate(triangulation: Triangulation, from: Point, to: Point) -> Location? {
+  graph = triangulation.graph
+  edge = try triangulation.hull.entrance(graph, from, to)
+  for end in [graph.origin(edge), graph.target(edge)] {
+    if twice_area(from, to, graph.position(end)) == 0 { return :vertex(end) }
   }
 
   :outside(edge)

@@ -5,13 +5,13 @@ import ../tests/helpers/basics { at, at_rounded }
 
 // Each position's vertex is its index.
 fn triangulate(positions: [Point]) -> Triangulation {
-  var mesh = Triangulation.new(), previous: Vertex? = none
+  var triangulation = Triangulation.new(), previous: Vertex? = none
   for i, position in positions {
-    mesh.insert(Vertex(u32(i)), position, previous)
+    triangulation.insert(Vertex(u32(i)), position, previous)
     previous = Vertex(u32(i))
   }
 
-  mesh
+  triangulation
 }
 
 // A removal leaves memory for edges unused, and only a rebuild gives that back.
@@ -22,13 +22,13 @@ fn Triangulation.has_spare_edges(self) -> Bool {
 // Whether it takes a rebuild to release a pin that runs between two rows.
 fn is_rebuilt_by_unpinning(row_size: Int) -> Bool {
   rows = List.filled_by(2 * row_size, i => at(i / 2 * 10, i % 2 * 200))
-  var mesh = triangulate([at(-10, 100), at(10 * row_size, 101), at(7, 7)] + rows[..])
-  mesh.remove(2)
+  var triangulation = triangulate([at(-10, 100), at(10 * row_size, 101), at(7, 7)] + rows[..])
+  triangulation.remove(2)
   pin = Pin.between(0, 1)
-  mesh.pin(0, 1, [pin])
-  expect mesh.has_spare_edges()
-  mesh.unpin(0, 1, pin)
-  not mesh.has_spare_edges()
+  triangulation.pin(0, 1, [pin])
+  expect triangulation.has_spare_edges()
+  triangulation.unpin(0, 1, pin)
+  not triangulation.has_spare_edges()
 }
 
 test "an unpinning rebuilds the mesh only if its flips would take longer" {
@@ -43,9 +43,9 @@ fn is_rebuilt_by_removal(rim_size: Int) -> Bool {
     at_rounded(1e9 * angle.cos(), 8e8 * angle.sin())
   })
 
-  var mesh = triangulate(rim + [at(0, 0)])
-  mesh.remove(Vertex(u32(rim_size)))
-  not mesh.has_spare_edges()
+  var triangulation = triangulate(rim + [at(0, 0)])
+  triangulation.remove(Vertex(u32(rim_size)))
+  not triangulation.has_spare_edges()
 }
 
 test "a removal rebuilds the mesh only if its flips would take longer" {
@@ -54,30 +54,30 @@ test "a removal rebuilds the mesh only if its flips would take longer" {
 }
 
 test "a pin that should have been refused panics, and doesn't cut the other" {
-  var mesh = triangulate([at(-8, 0), at(8, 0), at(0, -1), at(0, 1)])
-  mesh.pin(0, 1, [Pin.between(0, 1)])
+  var triangulation = triangulate([at(-8, 0), at(8, 0), at(0, -1), at(0, 1)])
+  triangulation.pin(0, 1, [Pin.between(0, 1)])
   sim.allow_panics(1)
   expect tasks.isolated(() => {
-    var own = copy mesh
+    var own = copy triangulation
     own.pin(2, 3, [Pin.between(2, 3)])
   }) fails tasks.StopReport { .. }
 }
 
 // The proofs about flips suppose this of a mesh, so they'd say nothing if real ones fell short.
-fn expect_settled(mesh: Triangulation) {
-  tested claim mesh.is_settled()
+fn expect_settled(triangulation: Triangulation) {
+  tested claim triangulation.is_settled()
 }
 
 test "edits leave a triangulation as the proofs about flips suppose" (seed: u32) {
   var rng = random.new(seed), positions = List.filled_by(16, i => at(i % 4, i / 4))
   rng.shuffle(edit positions)
   positions.truncate(3 + rng.below(6))
-  var mesh = triangulate(positions)
-  expect_settled(mesh)
-  mesh.pin(0, 1, [Pin.between(0, 1)])
-  expect_settled(mesh)
-  mesh.remove(2)
-  expect_settled(mesh)
+  var triangulation = triangulate(positions)
+  expect_settled(triangulation)
+  triangulation.pin(0, 1, [Pin.between(0, 1)])
+  expect_settled(triangulation)
+  triangulation.remove(2)
+  expect_settled(triangulation)
 }
 
 // Points along the sides of a random polygon, which are straight or else bent by rounding.
@@ -103,20 +103,20 @@ fn outline(count: Int, edit rng: random.Rng) -> List<Point> {
 }
 
 // Building a mesh takes about three flips a vertex.
-fn pin_cheaply(edit mesh: Triangulation, size: Int, from: Vertex, to: Vertex) {
+fn pin_cheaply(edit triangulation: Triangulation, size: Int, from: Vertex, to: Vertex) {
   tested claim Graph.flip.calls.size <= 8 * size
 
-  mesh.pin(from, to, [Pin.between(0, 1)])
+  triangulation.pin(from, to, [Pin.between(0, 1)])
 }
 
 test "whatever the shape, a pin takes about as few flips as building the mesh" (seed: u32) {
-  var rng = random.new(seed), mesh = Triangulation.new()
+  var rng = random.new(seed), triangulation = Triangulation.new()
   points = outline(2500, edit rng)
   vertices = List.filled_by(points.size, i => Vertex(u32(i)))
-  for i, point in points { mesh.graph.place(vertices[i], point) }
-  mesh.build(vertices, [])
+  for i, point in points { triangulation.graph.place(vertices[i], point) }
+  triangulation.build(vertices, [])
   pin_cheaply(
-    edit mesh,
+    edit triangulation,
     points.size,
     vertices[rng.below(points.size)],
     vertices[rng.below(points.size)],
