@@ -15,8 +15,9 @@ pub type Location =
   | outside(Edge)   // In the outer face, on the left of this edge, whose origin it can see.
   | apart(Vertex)   // Away from the graph's only vertex.
 
-// Walks from a vertex all the way to a goal, or until it leaves the hull.
-pub fn locate(
+// Walks from a vertex all the way to a goal, or until it leaves the hull. Most walks are a few
+// steps, so a spot is about 3% slower if this isn't inlined.
+pub inline fn locate(
   graph: Graph,
   from: Vertex,
   goal: Point,
